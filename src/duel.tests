@@ -1,0 +1,39 @@
+import ./prosody { expect_couplet, expect_rhyme, expect_to_scan }
+import ./words
+
+fn reply(round: Round) -> Text { round.lines[1..].map(line => line.trim()).join(" ") }
+
+test "a duel starts neatly, only gets worse, and never repeats itself" (seed: Int) {
+  // The second duel on a word is dealt from pools that the first has partly used.
+  var dealer = Dealer(seed)
+  for word in words.all + words.all {
+    duel = rounds(edit dealer, word)
+    expect duel[0].desperation is :neat
+    expect duel[duel.size - 1].desperation is :frantic | :wrecked
+    expect duel.map(round => Int(round.desperation)).is_sorted()
+    expect Set.of(duel.map(round => round.lines[0])).size == duel.size
+
+    replies = duel.map(reply).join(" ")
+    for desperation in Desperation.all {
+      expect swerves(word, desperation).all(swerve => replies.count(swerve) <= 1)
+    }
+  }
+}
+
+test "each round is a couplet, until the guest falls apart" (seed: Int) {
+  var dealer = Dealer(seed)
+  for word in words.all {
+    for round in rounds(edit dealer, word) {
+      setup = round.lines[0]
+      expect_to_scan(setup)
+      expect_rhyme(setup, word.name)
+      expect not round.lines.join(" ").lower_ascii().contains(word.name)
+      expect round.lines.all(line => line.char_count() <= 80)
+      match round.desperation {
+        :neat => expect_couplet(setup, reply(round))
+        :wordy | :frantic => expect_rhyme(setup, reply(round))
+        :wrecked => expect reply(round).ends_with("!”")
+      }
+    }
+  }
+}
