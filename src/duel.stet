@@ -14,7 +14,6 @@ pub table Desperation | hesitation: Str   | stop: Str {
 // The lines of one exchange: the plant's setup, and then the guest's reply.
 pub data Round { desperation: Desperation, lines: List<Text> }
 
-const reply_indent = "    "
 const overflow_indent = "       "
 const reply_width = 66.0
 
@@ -41,7 +40,7 @@ fn swerves(word: Word, desperation: Desperation) -> [Str] {
 fn lay_out(reply: Str) -> List<Text> {
   var rows = wrapping.at_spaces(reply, reply_width, piece => F64(piece.char_count()))
   for i, edit row in rows {
-    row.insert(0, if i == 0 { reply_indent } else { overflow_indent })
+    row.insert(0, if i == 0 { verse.guest_indent } else { overflow_indent })
   }
 
   rows

@@ -78,11 +78,16 @@ fn rhymes(first: Str, second: Str) -> Bool {
   a.ending == b.ending and a.onset != b.onset
 }
 
-// These compare the lines along with the verdict, so that a failure prints them.
-pub fn expect_to_scan(line: Str) { expect (line, scans(line)) == (line, true) }
+// A plain `expect` would fail without saying which of several hundred lines is at fault.
+pub fn expect_that(is_true: Bool, complaint: Str) {
+  fault = if is_true { "" } else { complaint }
+  expect fault == ""
+}
+
+pub fn expect_to_scan(line: Str) { expect_that(scans(line), "doesn't scan: {line}") }
 
 pub fn expect_rhyme(first: Str, second: Str) {
-  expect (first, second, rhymes(first, second)) == (first, second, true)
+  expect_that(rhymes(first, second), "doesn't rhyme: {first} / {second}")
 }
 
 pub fn expect_couplet(first: Str, second: Str) {

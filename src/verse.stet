@@ -3,7 +3,13 @@
 // The metre is four iambs to a line: "Do STAY, it's VER-y NEAR-ly THREE". The tests hold each line
 // to it, and each rhyme, by test/stresses.txt and test/rhymes.txt, so a new word goes there too.
 
+// A guest's speech is set in from the margin, so that it's clear who is talking.
+pub const guest_indent = "    "
+
 pub type Couplet = (Str, Str)
+
+// Two couplets.
+pub type Quatrain = [Str; 4]
 
 // The plant's setup, which rhymes with the forbidden word, and then the guest's reply as far as the
 // gap where that word belongs.

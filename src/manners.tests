@@ -1,0 +1,20 @@
+import ./stanzas { expect_sound, expect_sound_quatrain }
+
+test "all that the plant says scans, rhymes and is harmless" {
+  for manner in all {
+    for couplet in manner.welcomes + manner.ones + manner.asides + manner.feints {
+      expect_sound(couplet)
+    }
+
+    for lapse in manner.lapses { expect_sound_quatrain(lapse) }
+  }
+}
+
+test "in any mood, the plant murmurs “One”, and says so when it loses count" {
+  for manner in all {
+    expect manner.ones.all(couplet => couplet.1.ends_with("murmured, “One.”"))
+    expect manner.lapses.all(
+      lapse => lapse.any(line => line.contains("lost my count") or line.contains("lost its count"))
+    )
+  }
+}

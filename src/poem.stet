@@ -1,0 +1,86 @@
+// Writes the script of one visit, and lets the trap hear it.
+import ./dealer { Dealer }
+import ./duel
+import ./guests { Guest }
+import ./manners { Manner }
+import ./narration
+import ./trap
+import ./verse { Couplet, Word }
+
+// What the guest does when the duel is over. Only the trap can say what comes of it.
+type Ending = keep_guard | nearly_slip | slip
+
+// A script that's being written, with a blank line between its stanzas.
+type Script { guest: Guest, lines: List<Text> = [] }
+
+fn Script.begin_stanza(edit self) { @lines.push("") }
+
+fn Script.add_lines(edit self, lines: [Str]) {
+  for line in lines { @lines.push(@guest.fill_in(line)) }
+}
+
+fn Script.add(edit self, couplet: Couplet) { @add_lines([couplet.0, couplet.1]) }
+
+fn Script.add_speech(edit self, couplets: [Couplet]) {
+  for i, (first, second) in couplets {
+    opening = if i == 0 { "“" } else { " " }
+    closing = if i == couplets.size - 1 { "”" } else { "" }
+    @add(("{verse.guest_indent}{opening}{first}", "{verse.guest_indent} {second}{closing}"))
+  }
+}
+
+fn Script.add_duel(edit self, edit dealer: Dealer, word: Word, manner: Manner) {
+  var previous = duel.Desperation.neat
+  @begin_stanza()
+  for round in duel.rounds(edit dealer, word) {
+    // The narrator looks in twice, as things get worse.
+    if round.desperation != previous and round.desperation is :wordy | :frantic {
+      @begin_stanza()
+      @add(if round.desperation is :wordy { dealer.deal(manner.asides) } else { @guest.fluster })
+      @begin_stanza()
+    }
+
+    @lines.extend(round.lines)
+    previous = round.desperation
+  }
+}
+
+// The plant seems to give up, and the guest says goodbye with one of `last_lines`.
+fn Script.add_goodbye(edit self, edit dealer: Dealer, manner: Manner, last_lines: [Str]) {
+  @begin_stanza()
+  @add(dealer.deal(manner.feints))
+  @add_speech([(@guest.farewell, dealer.deal(last_lines))])
+}
+
+// Half of all guests slip.
+fn choose_ending(edit dealer: Dealer) -> Ending {
+  match dealer.roll(1, 4) {
+    1 => :keep_guard
+    2 => :nearly_slip
+    else => :slip
+  }
+}
+
+pub fn compose(edit dealer: Dealer, guest: Guest, word: Word) -> trap.Outcome {
+  manner = dealer.deal(manners.all)
+  var script = Script { guest }
+  script.add_lines(guest.arrival)
+  script.add(dealer.deal(manner.welcomes))
+
+  script.begin_stanza()
+  script.add_speech([guest.pitch, dealer.deal(word.mentions)])
+  script.add(dealer.deal(manner.ones))
+  script.add(dealer.deal(narration.alarms))
+
+  script.add_duel(edit dealer, word, manner)
+  match choose_ending(edit dealer) {
+    :keep_guard => {}
+    :nearly_slip => script.add_goodbye(edit dealer, manner, word.close_shaves)
+    :slip => script.add_goodbye(edit dealer, manner, word.slips)
+  }
+
+  script.begin_stanza()
+  script.add_lines(dealer.deal(manner.lapses))
+  script.add(guest.getaway)
+  trap.listen(script.lines, word.name)
+}
