@@ -1,0 +1,56 @@
+// What a user can ask for, in a line such as "poem tea seed 7".
+import ./verse { Word }
+import ./words
+
+pub type Request = poem(word: Word?, seed: Int?) | help
+
+pub type Refusal = unknown_request(Text) | unknown_word(Text) | bad_seed(Text)
+
+pub Refusal is Shown {
+  fn text(self) -> Text {
+    match self {
+      :unknown_request(line) => "I don't know how to “{line}”. Try “help”."
+      :unknown_word(word) => "I have no rhymes for “{word}”. Try {word_list()}."
+      :bad_seed(seed) => "A seed is a whole number that fits in 64 bits, and “{seed}” isn't."
+    }
+  }
+}
+
+fn word_list() -> Text { words.all.map(word => word.name).join(", ") }
+
+pub fn help() -> Text {
+  """
+    poem         one visit
+    poem WORD    one visit, about {word_list()}
+    help         this list
+    Add “seed N” to a request to get the same verse each time.
+    """
+}
+
+fn find_word(name: Str) -> Word {
+  from constants
+
+  words.all.first_where(word => word.name == name) else fail Refusal.unknown_word(name)
+}
+
+// Takes a final "seed N" off a request.
+fn take_seed(edit parts: List<Str>) -> Int? {
+  ["seed", digits] = parts.last_items(2) else return none
+  seed = digits.to_int() else fail Refusal.bad_seed(digits)
+  parts.truncate(parts.size - 2)
+  seed
+}
+
+pub fn parse(line: Str) -> Request {
+  from constants
+
+  lowered = line.lower_ascii()
+  var parts = lowered.words().list()
+  seed = take_seed(edit parts)
+  match parts {
+    ["poem"] => :poem(none, seed)
+    ["poem", name] => :poem(find_word(name), seed)
+    ["help" | "--help" | "-h"] => :help
+    else => fail Refusal.unknown_request(line.trim())
+  }
+}

@@ -1,0 +1,13 @@
+test "a poem may have a word and a seed, in any capitals" {
+  expect parse("poem") is :poem(none, none)
+  expect parse("poem seed -4") is :poem(none, some(-4))
+  expect parse("  Poem TEA  seed 7 ") is :poem(some(word), some(7)) and word.name == "tea"
+}
+
+test "a request that makes no sense is refused" {
+  expect parse("sonnet") fails :unknown_request("sonnet")
+  expect parse("poem tea cake") fails :unknown_request("poem tea cake")
+  expect parse("poem orange") fails :unknown_word("orange")
+  expect parse("poem seed x") fails :bad_seed("x")
+  expect parse("poem seed 9223372036854775808") fails :bad_seed(_)
+}
