@@ -4,18 +4,16 @@ import ./dealer { Dealer }
 import ./verse { Word }
 
 // The states that a guest goes through, in order.
-pub table Desperation | hesitation: Str   | stop: Str {
-  neat                | "..."             | "."
-  wordy               | "... um..."       | "."
-  frantic             | "... oh, help..." | "!"
-  wrecked             | "..."             | ""
-}
+pub type Desperation = neat | wordy | frantic | wrecked
 
 // The lines of one exchange: the plant's setup, and then the guest's reply.
 pub data Round { desperation: Desperation, lines: List<Text> }
 
-const overflow_indent = "       "
-const reply_width = 66.0
+const overflow_indent = "        "
+const overflow_width = 48.0
+
+const stammers: List<Str> = ["um,", "er,", "well,", "ah,", "hm,", "you know,"]
+const gasps: List<Str> = ["oh, help,", "no, wait,", "oh, heavens,", "no no no,", "don't tell me,"]
 
 // How many rounds the guest spends in each state.
 fn rounds_spent(edit dealer: Dealer, desperation: Desperation) -> Int {
@@ -36,14 +34,28 @@ fn swerves(word: Word, desperation: Desperation) -> [Str] {
   }
 }
 
-// A frantic reply is too long for a line, and tumbles on down the page.
-fn lay_out(reply: Str) -> List<Text> {
-  var rows = wrapping.at_spaces(reply, reply_width, piece => F64(piece.char_count()))
-  for i, edit row in rows {
-    row.insert(0, if i == 0 { verse.guest_indent } else { overflow_indent })
+// Only a neat swerve fits in the line. For the others, it breaks off just where the word is due,
+// and the swerve tumbles on down the page.
+fn reply_lines(
+  edit dealer: Dealer,
+  lead_in: Str,
+  swerve: Str,
+  desperation: Desperation,
+) -> List<Text> {
+  opening = "{verse.guest_indent}“{lead_in}..."
+  overflow = match desperation {
+    :neat => return ["{opening} {swerve}.”"]
+    :wordy => "{dealer.deal(stammers)} {swerve}.”"
+    :frantic => "{dealer.deal(gasps)} {swerve}!”"
+    :wrecked => "{swerve}”"
   }
 
-  rows
+  var lines: List<Text> = [opening]
+  for row in wrapping.at_spaces(overflow, overflow_width, piece => F64(piece.char_count())) {
+    lines.push("{overflow_indent}{row}")
+  }
+
+  lines
 }
 
 fn round(edit dealer: Dealer, word: Word, desperation: Desperation) -> Round {
@@ -52,7 +64,7 @@ fn round(edit dealer: Dealer, word: Word, desperation: Desperation) -> Round {
   swerve = dealer.deal(swerves(word, desperation))
 
   var lines: List<Text> = ["“{setup}”"]
-  lines.append(lay_out("“{lead_in}{desperation.hesitation} {swerve}{desperation.stop}”"))
+  lines.append(reply_lines(edit dealer, lead_in, swerve, desperation))
   Round { desperation, lines }
 }
 

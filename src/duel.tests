@@ -29,6 +29,7 @@ test "each round is a couplet, until the guest falls apart" (seed: Int) {
       expect_rhyme(setup, word.name)
       expect not round.lines.join(" ").lower_ascii().contains(word.name)
       expect round.lines.all(line => line.char_count() <= 80)
+      if round.desperation is not :neat { expect_couplet(setup, "{round.lines[1]} {word.name}") }
       match round.desperation {
         :neat => expect_couplet(setup, reply(round))
         :wordy | :frantic => expect_rhyme(setup, reply(round))
