@@ -1,5 +1,5 @@
 // Every line of every word, in every pairing that a poem can put it in.
-import ./prosody { expect_couplet, expect_rhyme, expect_to_scan, iambic_length }
+import ./prosody { expect_couplet, expect_rhyme, expect_that, expect_to_scan, iambic_length }
 
 fn times_in(line: Str, word: Word) -> Int { line.lower_ascii().count(word.name) }
 
@@ -18,7 +18,7 @@ test "every setup scans, and the word would complete its rhyme and its reply's m
     for (setup, reply) in word.gentle_baits {
       expect_to_scan(setup)
       expect_rhyme(setup, word.name)
-      expect iambic_length("{reply} {word.name}") == 6
+      expect_that(iambic_length("{reply} {word.name}") == 6, reply)
     }
 
     for (setup, reply) in word.pressing_baits { expect_couplet(setup, "{reply} {word.name}") }
@@ -37,7 +37,7 @@ test "a wordy swerve overruns on the beat, and it and a frantic one still rhyme"
   for word in all {
     for (setup, reply) in word.pressing_baits {
       for swerve in word.wordy_swerves {
-        expect iambic_length("{reply} {swerve}") is some(12 | 14 | 16)
+        expect_that(iambic_length("{reply} {swerve}") is some(12 | 14 | 16), "{reply} {swerve}")
       }
 
       for swerve in word.wordy_swerves + word.frantic_swerves { expect_rhyme(setup, swerve) }
@@ -48,10 +48,10 @@ test "a wordy swerve overruns on the beat, and it and a frantic one still rhyme"
 test "no bait, swerve or close shave has the word in it" {
   for word in all {
     baits = (word.gentle_baits + word.pressing_baits).map(((setup, reply)) => "{setup} {reply}")
-    for bait in baits { expect times_in(bait, word) == 0 }
+    for bait in baits { expect_that(times_in(bait, word) == 0, bait) }
 
     swerves = word.neat_swerves + word.wordy_swerves + word.frantic_swerves + word.wrecked_swerves
-    for line in swerves + word.close_shaves { expect times_in(line, word) == 0 }
+    for line in swerves + word.close_shaves { expect_that(times_in(line, word) == 0, line) }
   }
 }
 
@@ -59,7 +59,7 @@ test "a slip keeps the beat, and has the word in it once, in capitals" {
   for word in all {
     for slip in word.slips {
       // The trap cuts the line off, so it may have a weak syllable to spare.
-      expect iambic_length(slip) is some(8 | 9)
+      expect_that(iambic_length(slip) is some(8 | 9), slip)
       expect times_in(slip, word) == 1 and slip.contains(word.name.upper_ascii())
     }
   }

@@ -1,7 +1,7 @@
 # Each row is one rhyme, in a southern English accent. Words that are joined by a slash begin their
 # last syllable alike, as "see" and "sea" do, so they don't count as rhyming with each other.
 tea three be me tree knee key free he fee dundee see/sea debris chablis potpourri pedigree/degree bourgeoisie/chimpanzee v gp
-two brew crew blue do adieu withdrew you knew
+two brew crew blue do adieu withdrew you knew choo goo stew ooh mew pursue
 pride inside
 nine dine
 night fright
@@ -26,3 +26,6 @@ hair there
 flaw jaw
 hunch lunch
 found around
+rain again weathervane lane complain/explain spain cane jane entertain dunblane champagne/campaign/pain mein/main seine disdain/dane chain cellophane
+pie try tie supply/reply shy cry nigh why fly eye sky sigh dry high sty fry lie alibi die my guy
+cat hat that mat rat fat sat flat chat gnat bat brat plutocrat/autocrat prat cravat thermostat habitat proletariat drat splat
