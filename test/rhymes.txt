@@ -1,10 +1,10 @@
 # Each row is one rhyme, in a southern English accent. Words that are joined by a slash begin their
 # last syllable alike, as "see" and "sea" do, so they don't count as rhyming with each other.
 tea three be me tree knee key free he fee dundee see/sea debris chablis potpourri pedigree/degree bourgeoisie/chimpanzee v gp
-two brew crew blue do adieu withdrew you knew choo goo stew ooh mew pursue
+two brew crew blue do adieu withdrew you knew/canoe choo goo stew ooh mew pursue/lasso yahoo phew shoe kazoo
 pride inside
 nine dine
-night fright
+night/knight fright light site/sight/recite right bright bite appetite/tight white quite sprite mite/dynamite/might fahrenheit/height fight spite
 say today
 black back knack
 tin in
@@ -29,3 +29,6 @@ found around
 rain again weathervane lane complain/explain spain cane jane entertain dunblane champagne/campaign/pain mein/main seine disdain/dane chain cellophane
 pie try tie supply/reply shy cry nigh why fly eye sky sigh dry high sty fry lie alibi die my guy
 cat hat that mat rat fat sat flat chat gnat bat brat plutocrat/autocrat prat cravat thermostat habitat proletariat drat splat
+jam am tram ham sam clam sham amsterdam lamb pram pam exam swam spam scam yam slam telegram/gram/diagram cram
+car far tar/guitar bar ajar papa are/caviar star cigar reservoir spa tsar/bazaar/bizarre ha samovar hurrah blah
+rum hum numb chum glum become some dumb plum thumb mum yum scum gum tum swum slum bum equilibrium/pandemonium/aquarium
