@@ -1,14 +1,14 @@
 # Each row is one rhyme, in a southern English accent. Words that are joined by a slash begin their
 # last syllable alike, as "see" and "sea" do, so they don't count as rhyming with each other.
 tea three be me tree knee key free he fee dundee see/sea debris chablis potpourri pedigree/degree bourgeoisie/chimpanzee v gp
-two brew crew blue do adieu withdrew you knew/canoe choo goo stew ooh mew pursue/lasso yahoo phew shoe kazoo
+two brew crew blue do adieu withdrew you knew/canoe choo goo stew ooh mew pursue/lasso yahoo/ballyhoo phew shoe kazoo/zoo bamboo
 pride inside
 nine dine
 night/knight fright light site/sight/recite right bright bite appetite/tight white quite sprite mite/dynamite/might fahrenheit/height fight spite
 say today
 black back knack
 tin in
-dread fled said dead
+dread fled said dead bed head red spread wed shed fed bled zed sled bread quadruped instead thread ned
 rhyme time
 know ago blow
 rank tank
@@ -32,3 +32,4 @@ cat hat that mat rat fat sat flat chat gnat bat brat plutocrat/autocrat prat cra
 jam am tram ham sam clam sham amsterdam lamb pram pam exam swam spam scam yam slam telegram/gram/diagram cram
 car far tar/guitar bar ajar papa are/caviar star cigar reservoir spa tsar/bazaar/bizarre ha samovar hurrah blah
 rum hum numb chum glum become some dumb plum thumb mum yum scum gum tum swum slum bum equilibrium/pandemonium/aquarium
+pen when then ten men hen glen ken den wren ben zen fen gwen yen len sven n/cayenne
