@@ -53,4 +53,106 @@ const gracious = Manner {
   ],
 }
 
-pub const all: List<Manner> = [gracious]
+const mournful = Manner {
+  label: "mournful",
+  welcomes: [
+    ("“Oh,” sighed the flytrap. “Do come through.", "My friends don't last. Perhaps you'll do.”"),
+    ("“A caller,” moaned the plant. “At last.", "I've had so few. They go so fast.”"),
+  ],
+  ones: [
+    ("The flytrap, which had little fun,", "looked almost well, and murmured, “One.”"),
+    ("The flytrap, like a dying nun,", "raised half a leaf and murmured, “One.”"),
+  ],
+  asides: [
+    ("The flytrap wiped away a drop.", "Its mouth was wet, and wouldn't stop."),
+    ("The flytrap gave a hollow moan.", "(Its hollowness was widely known.)"),
+  ],
+  feints: [
+    ("“Go, then,” the plant said. “I shan't mind.", "But say goodbye. It would be kind.”"),
+    ("The flytrap drooped. “I'm done, I fear.", "Say something, as you disappear.”"),
+  ],
+  lapses: [
+    [
+      "The flytrap started to recall",
+      "its griefs, and tried to count them all,",
+      "which used up both its numbers. “Oh.",
+      "I've lost my count of you. Just go.”",
+    ],
+    [
+      "The flytrap heaved so deep a sigh",
+      "it blew its total to the sky.",
+      "“I've lost my count. I had it here.",
+      "They all desert me, year by year.”",
+    ],
+  ],
+}
+
+const hearty = Manner {
+  label: "hearty",
+  welcomes: [
+    ("“What ho!” the flytrap roared. “Roll in!", "Sit anywhere! Just mind my chin!”"),
+    ("“Come in, old thing!” the flytrap cried.", "“There's bags of room! I'm all inside!”"),
+  ],
+  ones: [
+    ("The flytrap, loud as any gun", "till now, leaned in and murmured, “One.”"),
+    ("The flytrap halted in mid-pun,", "and licked its lips, and murmured, “One.”"),
+  ],
+  asides: [
+    ("The flytrap slapped its pot, and roared,", "and chalked up nothing on the board."),
+    ("“Good shot!” the flytrap boomed. “Well hit!”", "and dribbled, just a little bit."),
+  ],
+  feints: [
+    ("“Fair's fair!” the plant cried. “Game and match!", "Be off with you! I'll lift the latch!”"),
+    ("“By Jove!” the flytrap said. “I'm beat!", "Let's have a speech! Up on your feet!”"),
+  ],
+  lapses: [
+    [
+      "The flytrap laughed until it shook,",
+      "and lost its count, and had to look",
+      "beneath the pot. “Now, what's the score?",
+      "Nil-nil? Oh, blast it. There's the door.”",
+    ],
+    [
+      "The flytrap sneezed a mighty sneeze,",
+      "and lost its count among the trees.",
+      "“Oh, dash it all! I'd got so far!",
+      "Halfway, I'd swear! Well, there you are.”",
+    ],
+  ],
+}
+
+const scholarly = Manner {
+  label: "scholarly",
+  welcomes: [
+    ("“Come in,” the flytrap said. “You'll find", "I have a calculating mind.”"),
+    ("“Ah, enter,” said the plant. “I'm deep", "in higher sums. But they will keep.”"),
+  ],
+  ones: [
+    ("The flytrap saw a sum begun,", "and, showing working, murmured, “One.”"),
+    ("The flytrap let the figures run,", "and checked them through, and murmured, “One.”"),
+  ],
+  asides: [
+    ("The flytrap went back through its sum.", "It knew the best was yet to come."),
+    ("The flytrap noted this reply,", "and marked it “Wrong, but worth a try.”"),
+  ],
+  feints: [
+    ("“My proof has failed,” the plant confessed.", "“Sum up, and we shall let it rest.”"),
+    ("“You've passed,” the flytrap said. “With ease.", "Your closing statement, if you please.”"),
+  ],
+  lapses: [
+    [
+      "The flytrap, growing overbold,",
+      "tried “three,” of which it had been told,",
+      "and lost its count, and, from the shock,",
+      "stood blinking like an oven clock.",
+    ],
+    [
+      "The flytrap thought it best to check,",
+      "and counted backwards from the neck,",
+      "took one away, and stood, distraught.",
+      "“I've lost my count. I make it nought.”",
+    ],
+  ],
+}
+
+pub const all: List<Manner> = [gracious, mournful, hearty, scholarly]

@@ -1,23 +1,23 @@
 # Each row is one rhyme, in a southern English accent. Words that are joined by a slash begin their
 # last syllable alike, as "see" and "sea" do, so they don't count as rhyming with each other.
 tea three be me tree knee key free he fee dundee see/sea debris chablis potpourri pedigree/degree bourgeoisie/chimpanzee v gp
-two brew crew blue do adieu withdrew you knew/canoe choo goo stew ooh mew pursue/lasso yahoo/ballyhoo phew shoe kazoo/zoo bamboo
-pride inside
+two brew crew blue do adieu withdrew you knew/canoe choo goo stew ooh mew pursue/lasso yahoo/ballyhoo phew shoe kazoo/zoo bamboo through
+pride inside cried
 nine dine
 night/knight fright light site/sight/recite right bright bite appetite/tight white quite sprite mite/dynamite/might fahrenheit/height fight spite
 say today
 black back knack
-tin in
+tin in chin
 dread fled said dead bed head red spread wed shed fed bled zed sled bread quadruped instead thread ned
 rhyme time
-know ago blow
+know ago/go blow oh
 rank tank
 dust disgust
 times rhymes
-call wall small all
-sweet meet
-sun one bun none begun
-ease knees
+call/recall wall small all
+sweet meet beat feet
+sun one bun none/nun begun/gun fun pun run
+ease knees sneeze trees please
 played stayed
 plant shan't
 cream dream
@@ -31,5 +31,21 @@ pie try tie supply/reply shy cry nigh why fly eye sky sigh dry high sty fry lie 
 cat hat that mat rat fat sat flat chat gnat bat brat plutocrat/autocrat prat cravat thermostat habitat proletariat drat splat
 jam am tram ham sam clam sham amsterdam lamb pram pam exam swam spam scam yam slam telegram/gram/diagram cram
 car far tar/guitar bar ajar papa are/caviar star cigar reservoir spa tsar/bazaar/bizarre ha samovar hurrah blah
-rum hum numb chum glum become some dumb plum thumb mum yum scum gum tum swum slum bum equilibrium/pandemonium/aquarium
+rum hum numb chum glum become/come some/sum dumb plum thumb mum yum scum gum tum swum slum bum equilibrium/pandemonium/aquarium
 pen when then ten men hen glen ken den wren ben zen fen gwen yen len sven n/cayenne
+last fast
+drop stop
+moan known
+mind kind find
+fear disappear here year
+roared board
+hit bit
+match latch
+shook look
+score door
+deep keep
+confessed rest
+overbold told
+shock clock
+check neck
+distraught nought
