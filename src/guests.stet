@@ -80,4 +80,139 @@ pub const all: List<Guest> = [
     pitch: ("I fought at Picnic Hill, you know.", "We took the trifle, blow by blow."),
     farewell: "Stand down! The enemy withdrew!",
   },
+  Guest {
+    name: "Doctor Dimmock",
+    description: "a moth, and an authority on the moon",
+    pronouns: :she,
+    arrival: [
+      "A moth, an expert on the moon,",
+      "mistook the time (for it was noon),",
+      "mistook the flytrap for a lamp,",
+      "and landed, dignified but damp.",
+    ],
+    fluster: ("She gnawed, in scholarly distress,", "a largish hole in her own dress."),
+    getaway: ("She left, a wiser moth by far,", "and hit the porch lamp. “Ah! A star!”"),
+    pitch: ("I study moons. So far I've found", "some ninety, all quite near the ground."),
+    farewell: "I'll write this up for peer review!",
+  },
+  Guest {
+    name: "Canon Longshanks",
+    description: "a daddy-long-legs, in holy orders",
+    pronouns: :he,
+    arrival: [
+      "A daddy-long-legs from the church",
+      "came in by stages, with a lurch,",
+      "and, leg by leg by leg by leg,",
+      "sat down as gently as an egg.",
+    ],
+    fluster: ("He said a short and silent prayer,", "and lost a leg. (He had a spare.)"),
+    getaway: ("He left by stages, as he came,", "and preached on Jonah, to acclaim."),
+    pitch: ("I've come about the chapel roof.", "It's full of faith, but far from proof."),
+    farewell: "Well, bless you! I must find my pew.",
+  },
+  Guest {
+    name: "Lady Mayhew",
+    description: "a mayfly, here for the day",
+    pronouns: :she,
+    arrival: [
+      "A mayfly, born at ten past eight,",
+      "now middle-aged and running late,",
+      "with just the day in which to live,",
+      "dropped by with half an hour to give.",
+    ],
+    fluster: ("She felt the precious minutes flow.", "Her youth was half an hour ago."),
+    getaway: ("She lived till almost ten to nine,", "the oldest of her noble line."),
+    pitch: ("I can't stop long. I'm due to wed", "at four, and by tonight be dead."),
+    farewell: "I've grown so old here, next to you!",
+  },
+  Guest {
+    name: "Maestro Tutti",
+    description: "a cricket, on tour",
+    pronouns: :he,
+    arrival: [
+      "A cricket, in a tailcoat, sprang",
+      "from nowhere, landing with a twang,",
+      "and bowed to left, and bowed to right,",
+      "as though the house were full that night.",
+    ],
+    fluster: ("His knees were knocking, so they played", "a small, unwanted serenade."),
+    getaway: ("He left in one tremendous bound,", "and for a week made not a sound."),
+    pitch: ("You'll know my work. I play the wing.", "It's just the one note, but I swing."),
+    farewell: "No encores, please! And that's my cue!",
+  },
+  Guest {
+    name: "Sergeant Trundle",
+    description: "a beetle, making enquiries",
+    pronouns: :he,
+    arrival: [
+      "A beetle of the local Force",
+      "proceeded, on a northward course,",
+      "as far as one suspicious leaf,",
+      "believed to have occasioned grief.",
+    ],
+    fluster: ("He got his notebook out, and wrote", "the one word “Help,” and cleared his throat."),
+    getaway: ("He left, and put in his report:", "“A plant. The ordinary sort.”"),
+    pitch: ("A few enquiries, nothing more.", "Some folk have vanished. Twenty-four."),
+    farewell: "No case to answer. Not a clue!",
+  },
+  Guest {
+    name: "Nanny Bumble",
+    description: "a bee, who never gossips",
+    pronouns: :she,
+    arrival: [
+      "A bumblebee, of ample size,",
+      "with pollen up to all six thighs,",
+      "reversed, with shopping, through the door",
+      "and dropped it all upon the floor.",
+    ],
+    fluster: ("For once in all her life, she found", "she didn't want to make a sound."),
+    getaway: ("She left, and by the stroke of five", "had sworn to silence half the hive."),
+    pitch: ("I never gossip, as you know,", "but have you heard about the sloe?"),
+    farewell: "Just wait until I tell the queue!",
+  },
+  Guest {
+    name: "Mister Cranny",
+    description: "an earwig, and estate agent",
+    pronouns: :he,
+    arrival: [
+      "An earwig, in a shiny suit,",
+      "came sliding upward from the root,",
+      "and paced the leaf from side to side,",
+      "and tapped the walls, and called it wide.",
+    ],
+    fluster: ("The room, he couldn't help but feel,", "was losing some of its appeal."),
+    getaway: ("He listed it, that very day,", "as “Snug. You'll never get away.”"),
+    pitch: ("A bijou home! So green! So neat!", "With walls that rush to meet and greet!"),
+    farewell: "I have another leaf to view!",
+  },
+  Guest {
+    name: "Sister Needle",
+    description: "a mosquito, from the blood bank",
+    pronouns: :she,
+    arrival: [
+      "A thin mosquito, dressed in white,",
+      "who mostly did her rounds at night,",
+      "came whining in on urgent wings",
+      "with swabs, and jars, and pointed things.",
+    ],
+    fluster: ("She took her pulse, and took it twice,", "and gave herself some grave advice."),
+    getaway: ("She left, and absolutely swore", "off biting folk (till half past four)."),
+    pitch: ("I'm from the blood bank. Just a scratch.", "We're hoping that your sap's a match."),
+    farewell: "All done! That didn't hurt. You'll do!",
+  },
+  Guest {
+    name: "Comrade Emmet",
+    description: "an ant, from the union",
+    pronouns: :she,
+    arrival: [
+      "An ant, who'd somehow lost the line",
+      "in which she marched as Number Nine,",
+      "came up the stalk, and through the gate,",
+      "in search of any Number Eight.",
+    ],
+    fluster: ("She longed to put it to the vote,", "but couldn't get it past her throat."),
+    getaway: ("She marched away in single file,", "which, on your own, takes quite some style."),
+    pitch: ("I'm from the union. Do your roots", "get weekends off, and proper boots?"),
+    farewell: "The motion's passed! We've seen it through!",
+  },
 ]

@@ -1,31 +1,31 @@
 # Each row is one rhyme, in a southern English accent. Words that are joined by a slash begin their
 # last syllable alike, as "see" and "sea" do, so they don't count as rhyming with each other.
 tea three be me tree knee key free he fee dundee see/sea debris chablis potpourri pedigree/degree bourgeoisie/chimpanzee v gp
-two brew crew blue do adieu withdrew you knew/canoe choo goo stew ooh mew pursue/lasso yahoo/ballyhoo phew shoe kazoo/zoo bamboo through
-pride inside cried
-nine dine
+two brew crew blue do adieu withdrew you knew/canoe choo goo stew ooh mew pursue/lasso yahoo/ballyhoo phew shoe kazoo/zoo bamboo through review/view pew cue/queue clue
+pride inside/side cried wide
+nine dine line
 night/knight fright light site/sight/recite right bright bite appetite/tight white quite sprite mite/dynamite/might fahrenheit/height fight spite
-say today
+say today/day away
 black back knack
 tin in chin
 dread fled said dead bed head red spread wed shed fed bled zed sled bread quadruped instead thread ned
 rhyme time
-know ago/go blow oh
+know ago/go blow oh flow sloe
 rank tank
 dust disgust
 times rhymes
 call/recall wall small all
-sweet meet beat feet
+sweet meet beat feet neat greet
 sun one bun none/nun begun/gun fun pun run
 ease knees sneeze trees please
-played stayed
+played stayed serenade
 plant shan't
 cream dream
 dessert alert
-hair there
+hair there prayer spare
 flaw jaw
 hunch lunch
-found around
+found around ground bound sound
 rain again weathervane lane complain/explain spain cane jane entertain dunblane champagne/campaign/pain mein/main seine disdain/dane chain cellophane
 pie try tie supply/reply shy cry nigh why fly eye sky sigh dry high sty fry lie alibi die my guy
 cat hat that mat rat fat sat flat chat gnat bat brat plutocrat/autocrat prat cravat thermostat habitat proletariat drat splat
@@ -40,12 +40,35 @@ mind kind find
 fear disappear here year
 roared board
 hit bit
-match latch
+match latch scratch
 shook look
-score door
+score door more four floor swore
 deep keep
 confessed rest
 overbold told
 shock clock
 check neck
 distraught nought
+moon noon
+lamp damp
+distress dress
+church lurch
+leg egg
+came acclaim
+roof proof
+eight late gate
+live give
+sprang twang
+wing swing
+force course
+leaf grief
+wrote throat vote
+report sort
+size thighs
+five hive
+suit root
+feel appeal
+wings things
+twice advice
+file style
+roots boots
