@@ -18,6 +18,8 @@ pub data Guest {
   // Speech: why the guest has called, and the first line of a goodbye, which rhymes with "two".
   pitch: Couplet,
   farewell: Str,
+  // If this guest is eaten, a later one spots something, and the plant explains it away.
+  remains: Couplet,
 }
 
 pub Guest is Shown {
@@ -49,6 +51,7 @@ pub const all: List<Guest> = [
     getaway: ("He flew straight home and, that same night,", "put up his premiums in fright."),
     pitch: ("Insurance, madam! Who can say", "what sudden end might come today?"),
     farewell: "No claims today! Well, that will do.",
+    remains: ("But that's his briefcase, by your stem!", "They're common. I have lots of them."),
   },
   Guest {
     name: "Mrs Pimlott",
@@ -64,6 +67,7 @@ pub const all: List<Guest> = [
     getaway: ("She flew away, as in the rhyme,", "and got back home in record time."),
     pitch: ("It's for the Fire Brigade. You know,", "my house burnt down not long ago."),
     farewell: "Well, I must fly away. Adieu!",
+    remains: ("Is that her tin, behind your pot?", "It does look like it. But it's not."),
   },
   Guest {
     name: "Major Blister",
@@ -79,6 +83,7 @@ pub const all: List<Guest> = [
     getaway: ("He made what he would later call", "a planned withdrawal up the wall."),
     pitch: ("I fought at Picnic Hill, you know.", "We took the trifle, blow by blow."),
     farewell: "Stand down! The enemy withdrew!",
+    remains: ("But that's his medal, on your tooth!", "I won it, dear, in early youth."),
   },
   Guest {
     name: "Doctor Dimmock",
@@ -94,6 +99,7 @@ pub const all: List<Guest> = [
     getaway: ("She left, a wiser moth by far,", "and hit the porch lamp. “Ah! A star!”"),
     pitch: ("I study moons. So far I've found", "some ninety, all quite near the ground."),
     farewell: "I'll write this up for peer review!",
+    remains: ("Those are her glasses, I could swear.", "I need them, dear, to do my hair."),
   },
   Guest {
     name: "Canon Longshanks",
@@ -109,6 +115,7 @@ pub const all: List<Guest> = [
     getaway: ("He left by stages, as he came,", "and preached on Jonah, to acclaim."),
     pitch: ("I've come about the chapel roof.", "It's full of faith, but far from proof."),
     farewell: "Well, bless you! I must find my pew.",
+    remains: ("Is that a leg of his I see?", "A garden stake, supporting me."),
   },
   Guest {
     name: "Lady Mayhew",
@@ -124,6 +131,7 @@ pub const all: List<Guest> = [
     getaway: ("She lived till almost ten to nine,", "the oldest of her noble line."),
     pitch: ("I can't stop long. I'm due to wed", "at four, and by tonight be dead."),
     farewell: "I've grown so old here, next to you!",
+    remains: ("But that's her watch! I hear it tick!", "Just hiccups, dear. I ate too quick."),
   },
   Guest {
     name: "Maestro Tutti",
@@ -139,6 +147,7 @@ pub const all: List<Guest> = [
     getaway: ("He left in one tremendous bound,", "and for a week made not a sound."),
     pitch: ("You'll know my work. I play the wing.", "It's just the one note, but I swing."),
     farewell: "No encores, please! And that's my cue!",
+    remains: ("I hear his fiddle, faint and low.", "The plumbing, dear. It gurgles so."),
   },
   Guest {
     name: "Sergeant Trundle",
@@ -154,6 +163,7 @@ pub const all: List<Guest> = [
     getaway: ("He left, and put in his report:", "“A plant. The ordinary sort.”"),
     pitch: ("A few enquiries, nothing more.", "Some folk have vanished. Twenty-four."),
     farewell: "No case to answer. Not a clue!",
+    remains: ("Is that his helmet, on your soil?", "A pan, my dear. It's on the boil."),
   },
   Guest {
     name: "Nanny Bumble",
@@ -169,6 +179,7 @@ pub const all: List<Guest> = [
     getaway: ("She left, and by the stroke of five", "had sworn to silence half the hive."),
     pitch: ("I never gossip, as you know,", "but have you heard about the sloe?"),
     farewell: "Just wait until I tell the queue!",
+    remains: ("But that's her shopping, on the mat!", "I'm minding it, and that is that."),
   },
   Guest {
     name: "Mister Cranny",
@@ -184,6 +195,7 @@ pub const all: List<Guest> = [
     getaway: ("He listed it, that very day,", "as “Snug. You'll never get away.”"),
     pitch: ("A bijou home! So green! So neat!", "With walls that rush to meet and greet!"),
     farewell: "I have another leaf to view!",
+    remains: ("But that's his tape, between your jaws!", "It's dental floss. I had good cause."),
   },
   Guest {
     name: "Sister Needle",
@@ -199,6 +211,7 @@ pub const all: List<Guest> = [
     getaway: ("She left, and absolutely swore", "off biting folk (till half past four)."),
     pitch: ("I'm from the blood bank. Just a scratch.", "We're hoping that your sap's a match."),
     farewell: "All done! That didn't hurt. You'll do!",
+    remains: ("But that's her needle, in your gum!", "A toothpick, dear. I do keep some."),
   },
   Guest {
     name: "Comrade Emmet",
@@ -214,5 +227,6 @@ pub const all: List<Guest> = [
     getaway: ("She marched away in single file,", "which, on your own, takes quite some style."),
     pitch: ("I'm from the union. Do your roots", "get weekends off, and proper boots?"),
     farewell: "The motion's passed! We've seen it through!",
+    remains: ("But that's her banner, on your spike!", "A napkin, dear. They look alike."),
   },
 ]

@@ -6,7 +6,9 @@ test "every guest's verse scans, rhymes and is harmless" {
   for guest in all {
     expect_harmless("{guest.name} {guest.description} {guest.farewell}")
     expect_sound_quatrain(guest.arrival)
-    for couplet in [guest.fluster, guest.getaway, guest.pitch] { expect_sound(couplet) }
+    for couplet in [guest.fluster, guest.getaway, guest.pitch, guest.remains] {
+      expect_sound(couplet)
+    }
   }
 }
 

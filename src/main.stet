@@ -26,7 +26,7 @@ fn print_poem(edit dealer: Dealer, chosen_word: Word?) {
   // A word is dealt even if one was chosen, so that naming a poem's own word doesn't change it.
   dealt_word = dealer.deal(words.all)
   Console.print("\n{guest.name.upper_ascii()}\n{guest.description}\n")
-  for line in poem.compose(edit dealer, guest, chosen_word else dealt_word).lines {
+  for line in poem.compose(edit dealer, guest, chosen_word else dealt_word, none).lines {
     Console.print(line)
   }
 }

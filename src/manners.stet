@@ -13,6 +13,9 @@ pub data Manner {
   feints: List<Couplet>,
   // It loses count.
   lapses: List<Quatrain>,
+  // It's asked about an earlier guest, who was eaten or who got away.
+  alibis: List<Couplet>,
+  sulks: List<Couplet>,
 }
 
 pub Manner is Shown {
@@ -51,6 +54,15 @@ const gracious = Manner {
       "I don't believe it's here at all.”",
     ],
   ],
+  alibis: [
+    ("“We had $him round for lunch, my dear.", "In many ways, $he's still right here.”"),
+    ("“We differed, once, to some degree,", "but now $he quite agrees with me.”"),
+    ("“A charming guest, with such good taste.", "And none of it has gone to waste.”"),
+  ],
+  sulks: [
+    ("“$He left before the meal. So rude.", "I do dislike a fuss with food.”"),
+    ("“$He couldn't stay. It was a blow.", "I'd warmed the plate, as well, you know.”"),
+  ],
 }
 
 const mournful = Manner {
@@ -84,6 +96,15 @@ const mournful = Manner {
       "“I've lost my count. I had it here.",
       "They all desert me, year by year.”",
     ],
+  ],
+  alibis: [
+    ("“$He's gone. I feel it, deep inside.", "Just here, where I have grown so wide.”"),
+    ("“Don't speak of $him. It's all too raw.", "I feel it mostly in the jaw.”"),
+    ("“We grew so close, towards the end.", "I am, in part, made up of friend.”"),
+  ],
+  sulks: [
+    ("“$He left me, as I knew $he would.", "I'm empty now. Perhaps for good.”"),
+    ("“$He slipped away. I've grown so thin.", "I only tried to take $him in.”"),
   ],
 }
 
@@ -119,6 +140,15 @@ const hearty = Manner {
       "Halfway, I'd swear! Well, there you are.”",
     ],
   ],
+  alibis: [
+    ("“Oh, splendid sort! Went down a treat!", "A bit of trouble with the feet.”"),
+    ("“What, $him? Good egg! We had a bite!", "Or I did. Kept me up all night!”"),
+    ("“Top hole! $He's staying for a spell!", "Inside! And going down quite well!”"),
+  ],
+  sulks: [
+    ("“Ran off, the bounder! Wouldn't play!", "The biggest yet! And got away!”"),
+    ("“Retired, not out! A rotten shame!", "And I'm so partial, too, to game!”"),
+  ],
 }
 
 const scholarly = Manner {
@@ -152,6 +182,15 @@ const scholarly = Manner {
       "took one away, and stood, distraught.",
       "“I've lost my count. I make it nought.”",
     ],
+  ],
+  alibis: [
+    ("“I found $him most absorbing. Well,", "the other way around. Don't tell.”"),
+    ("“$He was subtracted. Such is fate.", "Remainder: nothing, on a plate.”"),
+    ("“I'm still digesting what $he said.", "I've done the legs, but not the head.”"),
+  ],
+  sulks: [
+    ("“$He was a rounding error. Please", "don't ask about my absentees.”"),
+    ("“$He didn't count. Or I did not.", "I'd rather that we both forgot.”"),
   ],
 }
 

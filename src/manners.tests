@@ -6,6 +6,7 @@ test "all that the plant says scans, rhymes and is harmless" {
       expect_sound(couplet)
     }
 
+    for couplet in manner.alibis + manner.sulks { expect_sound(couplet) }
     for lapse in manner.lapses { expect_sound_quatrain(lapse) }
   }
 }

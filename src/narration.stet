@@ -10,3 +10,21 @@ pub const alarms: List<Couplet> = [
   ("The guest now had a nasty hunch:", "that word again, and $he was lunch."),
   ("The guest could count as well, and found", "that word must not come twice around."),
 ]
+
+// A guest asks after an earlier one, who was eaten.
+pub const enquiries_after_missing: List<Couplet> = [
+  ("Has $Name been this way?", "I'm told $he planned to, yesterday."),
+  ("Is $Name here at all?", "$He mentioned that $he meant to call."),
+  ("Did $Name call on you?", "$He's rather badly overdue."),
+  ("Dear $Name can't be found.", "I wondered if $he'd been around."),
+  ("Is $Name still your guest?", "I know $his mother's most distressed."),
+]
+
+// A guest asks after an earlier one, who got away.
+pub const enquiries_after_shaken: List<Couplet> = [
+  ("Poor $Name only mimes,", "and faints if anybody rhymes."),
+  ("Did $Name lunch with you?", "$He's hiding in a tennis shoe."),
+  ("Was $Name here last week?", "$He saw some cress, and gave a shriek."),
+  ("Poor $Name came home strange.", "$He just says ‘um.’ It's quite a change."),
+  ("Has $Name called? You see,", "$he ran a mile to dodge a pea."),
+]

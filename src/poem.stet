@@ -10,7 +10,10 @@ import ./verse { Couplet, Word }
 // What the guest does when the duel is over. Only the trap can say what comes of it.
 type Ending = keep_guard | nearly_slip | slip
 
-// A script that's being written, with a blank line between its stanzas.
+// Someone who called before, and whom a guest asks after.
+pub data Predecessor { guest: Guest, fate: trap.Fate }
+
+// A script that's being written, with a blank line between its stanzas. "$he" in a line is `guest`.
 type Script { guest: Guest, lines: List<Text> = [] }
 
 fn Script.begin_stanza(edit self) { @lines.push("") }
@@ -27,6 +30,24 @@ fn Script.add_speech(edit self, couplets: [Couplet]) {
     closing = if i == couplets.size - 1 { "”" } else { "" }
     @add(("{verse.guest_indent}{opening}{first}", "{verse.guest_indent} {second}{closing}"))
   }
+}
+
+fn Script.add_enquiry(edit self, edit dealer: Dealer, manner: Manner, earlier: Predecessor) {
+  (questions, answers) = match earlier.fate {
+    :eaten => (narration.enquiries_after_missing[..], manner.alibis[..])
+    :escaped => (narration.enquiries_after_shaken[..], manner.sulks[..])
+  }
+
+  var stanza = Script { guest: earlier.guest }
+  stanza.add_speech([dealer.deal(questions)])
+  stanza.add(dealer.deal(answers))
+  if earlier.fate is :eaten {
+    (sighting, excuse) = earlier.guest.remains
+    stanza.add(("{verse.guest_indent}“{sighting}”", "“{excuse}”"))
+  }
+
+  @begin_stanza()
+  @lines.append(stanza.lines)
 }
 
 fn Script.add_duel(edit self, edit dealer: Dealer, word: Word, manner: Manner) {
@@ -61,11 +82,17 @@ fn choose_ending(edit dealer: Dealer) -> Ending {
   }
 }
 
-pub fn compose(edit dealer: Dealer, guest: Guest, word: Word) -> trap.Outcome {
+pub fn compose(
+  edit dealer: Dealer,
+  guest: Guest,
+  word: Word,
+  asks_after: Predecessor?,
+) -> trap.Outcome {
   manner = dealer.deal(manners.all)
   var script = Script { guest }
   script.add_lines(guest.arrival)
   script.add(dealer.deal(manner.welcomes))
+  if asks_after is some(earlier) { script.add_enquiry(edit dealer, manner, earlier) }
 
   script.begin_stanza()
   script.add_speech([guest.pitch, dealer.deal(word.mentions)])

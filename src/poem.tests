@@ -7,7 +7,7 @@ test "any guest may meet any word, and the poem is fair" {
     for word in words.all {
       seed += 1
       var dealer = Dealer(seed)
-      poem = compose(edit dealer, guest, word)
+      poem = compose(edit dealer, guest, word, none)
       expect expect_fair_poem(poem.lines, word.name) == (poem.fate is :eaten)
     }
   }
@@ -18,12 +18,30 @@ test "with any word, some guests slip, some nearly do, and some never drop their
     var dealer = Dealer(1), seen = Set<Text>()
     for _ in 0..40 {
       guest = dealer.deal(guests.all)
-      poem = compose(edit dealer, guest, word)
+      poem = compose(edit dealer, guest, word, none)
       expect expect_fair_poem(poem.lines, word.name) == (poem.fate is :eaten)
       has_said_goodbye = poem.lines.any(line => line.contains(guest.farewell))
       seen.add("{poem.fate.name}{if has_said_goodbye { " after a goodbye" } else { "" }}")
     }
 
     expect seen.keys().sorted() == ["eaten after a goodbye", "escaped", "escaped after a goodbye"]
+  }
+}
+
+test "a guest asks after a predecessor by name, and the plant's answer fits what became of them" {
+  var dealer = Dealer(1)
+  for earlier in guests.all {
+    for fate in trap.Fate.all {
+      word = dealer.deal(words.all)
+      guest = dealer.deal(guests.all.filter(other => other.name != earlier.name))
+      lines = compose(edit dealer, guest, word, Predecessor { guest: earlier, fate }).lines
+      _ = expect_fair_poem(lines, word.name)
+
+      asked = lines.find_where(line => line.contains(earlier.name)) else panic("nobody asked")
+      answers =
+        manners.all.flat_map(manner => if fate is :eaten { manner.alibis } else { manner.sulks })
+      expect answers.any(answer => earlier.fill_in(answer.0) == lines[asked + 2])
+      expect lines.any(line => line.contains(earlier.remains.0)) == (fate is :eaten)
+    }
   }
 }

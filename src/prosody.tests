@@ -46,7 +46,8 @@ const sounds = read_sounds()
 const between_words = ascii_set_where(c => not c.is_letter() and c != '\'')
 
 fn words_of(line: Str) -> List<Text> {
-  plain = line.lower_ascii().replace("“", " ").replace("”", " ")
+  var plain = line.lower_ascii()
+  for quote in ["“", "”", "‘", "’"] { plain = plain.replace(quote, " ") }
   plain.split_in(between_words).filter(word => word != "").map(word => "{word}")
 }
 

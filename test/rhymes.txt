@@ -1,29 +1,29 @@
 # Each row is one rhyme, in a southern English accent. Words that are joined by a slash begin their
 # last syllable alike, as "see" and "sea" do, so they don't count as rhyming with each other.
-tea three be me tree knee key free he fee dundee see/sea debris chablis potpourri pedigree/degree bourgeoisie/chimpanzee v gp
-two brew crew blue do adieu withdrew you knew/canoe choo goo stew ooh mew pursue/lasso yahoo/ballyhoo phew shoe kazoo/zoo bamboo through review/view pew cue/queue clue
+tea three be me tree knee key free he fee dundee see/sea debris chablis potpourri pedigree/degree bourgeoisie/chimpanzee v gp pea
+two brew crew blue do adieu/overdue withdrew you knew/canoe choo goo stew ooh mew pursue/lasso yahoo/ballyhoo phew shoe kazoo/zoo bamboo through review/view pew cue/queue clue
 pride inside/side cried wide
 nine dine line
 night/knight fright light site/sight/recite right bright bite appetite/tight white quite sprite mite/dynamite/might fahrenheit/height fight spite
-say today/day away
+say today/day/yesterday away/way play
 black back knack
-tin in chin
+tin in chin thin
 dread fled said dead bed head red spread wed shed fed bled zed sled bread quadruped instead thread ned
 rhyme time
-know ago/go blow oh flow sloe
+know ago/go blow oh flow sloe low so
 rank tank
 dust disgust
-times rhymes
+times rhymes mimes
 call/recall wall small all
-sweet meet beat feet neat greet
+sweet meet beat feet neat greet treat
 sun one bun none/nun begun/gun fun pun run
-ease knees sneeze trees please
+ease knees sneeze trees please absentees
 played stayed serenade
 plant shan't
 cream dream
 dessert alert
-hair there prayer spare
-flaw jaw
+hair there prayer spare swear
+flaw jaw raw
 hunch lunch
 found around ground bound sound
 rain again weathervane lane complain/explain spain cane jane entertain dunblane champagne/campaign/pain mein/main seine disdain/dane chain cellophane
@@ -37,14 +37,14 @@ last fast
 drop stop
 moan known
 mind kind find
-fear disappear here year
+fear disappear here year dear
 roared board
 hit bit
 match latch scratch
 shook look
 score door more four floor swore
 deep keep
-confessed rest
+confessed rest guest distressed
 overbold told
 shock clock
 check neck
@@ -54,9 +54,9 @@ lamp damp
 distress dress
 church lurch
 leg egg
-came acclaim
+came acclaim shame game
 roof proof
-eight late gate
+eight late gate plate fate
 live give
 sprang twang
 wing swing
@@ -72,3 +72,17 @@ wings things
 twice advice
 file style
 roots boots
+stem them
+pot not forgot
+tooth youth
+tick quick
+soil boil
+jaws cause
+spike alike
+taste waste
+rude food
+end friend
+would good
+spell well tell
+week shriek
+strange change
