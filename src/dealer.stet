@@ -13,6 +13,9 @@ pub fn Dealer.roll(edit self, low: u8, high: u8) -> Int {
   @rng.between(low, high)
 }
 
+// Picks any item, with no memory of it.
+pub fn Dealer.pick<T: Copy>(edit self, items: [T]) -> T? { @rng.choice(items) }
+
 // Deals the whole pool before it repeats anything. After that it passes over the more recent half.
 // Items are told apart by their text.
 pub fn Dealer.deal<T: Shown + Copy>(edit self, pool: [T]) -> T {

@@ -20,6 +20,8 @@ pub data Guest {
   farewell: Str,
   // If this guest is eaten, a later one spots something, and the plant explains it away.
   remains: Couplet,
+  // What the guest writes in the register, given the chance.
+  remark: Str,
 }
 
 pub Guest is Shown {
@@ -52,6 +54,7 @@ pub const all: List<Guest> = [
     pitch: ("Insurance, madam! Who can say", "what sudden end might come today?"),
     farewell: "No claims today! Well, that will do.",
     remains: ("But that's his briefcase, by your stem!", "They're common. I have lots of them."),
+    remark: "Would not insure.",
   },
   Guest {
     name: "Mrs Pimlott",
@@ -68,6 +71,7 @@ pub const all: List<Guest> = [
     pitch: ("It's for the Fire Brigade. You know,", "my house burnt down not long ago."),
     farewell: "Well, I must fly away. Adieu!",
     remains: ("Is that her tin, behind your pot?", "It does look like it. But it's not."),
+    remark: "Gave nothing. Nearly took everything.",
   },
   Guest {
     name: "Major Blister",
@@ -84,6 +88,7 @@ pub const all: List<Guest> = [
     pitch: ("I fought at Picnic Hill, you know.", "We took the trifle, blow by blow."),
     farewell: "Stand down! The enemy withdrew!",
     remains: ("But that's his medal, on your tooth!", "I won it, dear, in early youth."),
+    remark: "I did not run. I advanced elsewhere.",
   },
   Guest {
     name: "Doctor Dimmock",
@@ -100,6 +105,7 @@ pub const all: List<Guest> = [
     pitch: ("I study moons. So far I've found", "some ninety, all quite near the ground."),
     farewell: "I'll write this up for peer review!",
     remains: ("Those are her glasses, I could swear.", "I need them, dear, to do my hair."),
+    remark: "Not a moon.",
   },
   Guest {
     name: "Canon Longshanks",
@@ -116,6 +122,7 @@ pub const all: List<Guest> = [
     pitch: ("I've come about the chapel roof.", "It's full of faith, but far from proof."),
     farewell: "Well, bless you! I must find my pew.",
     remains: ("Is that a leg of his I see?", "A garden stake, supporting me."),
+    remark: "I was a stranger, and it nearly took me in.",
   },
   Guest {
     name: "Lady Mayhew",
@@ -132,6 +139,7 @@ pub const all: List<Guest> = [
     pitch: ("I can't stop long. I'm due to wed", "at four, and by tonight be dead."),
     farewell: "I've grown so old here, next to you!",
     remains: ("But that's her watch! I hear it tick!", "Just hiccups, dear. I ate too quick."),
+    remark: "The best minutes of my life, wasted.",
   },
   Guest {
     name: "Maestro Tutti",
@@ -148,6 +156,7 @@ pub const all: List<Guest> = [
     pitch: ("You'll know my work. I play the wing.", "It's just the one note, but I swing."),
     farewell: "No encores, please! And that's my cue!",
     remains: ("I hear his fiddle, faint and low.", "The plumbing, dear. It gurgles so."),
+    remark: "A hungry audience.",
   },
   Guest {
     name: "Sergeant Trundle",
@@ -164,6 +173,7 @@ pub const all: List<Guest> = [
     pitch: ("A few enquiries, nothing more.", "Some folk have vanished. Twenty-four."),
     farewell: "No case to answer. Not a clue!",
     remains: ("Is that his helmet, on your soil?", "A pan, my dear. It's on the boil."),
+    remark: "Nothing to see here.",
   },
   Guest {
     name: "Nanny Bumble",
@@ -180,6 +190,7 @@ pub const all: List<Guest> = [
     pitch: ("I never gossip, as you know,", "but have you heard about the sloe?"),
     farewell: "Just wait until I tell the queue!",
     remains: ("But that's her shopping, on the mat!", "I'm minding it, and that is that."),
+    remark: "My lips are sealed. Ask me why.",
   },
   Guest {
     name: "Mister Cranny",
@@ -196,6 +207,7 @@ pub const all: List<Guest> = [
     pitch: ("A bijou home! So green! So neat!", "With walls that rush to meet and greet!"),
     farewell: "I have another leaf to view!",
     remains: ("But that's his tape, between your jaws!", "It's dental floss. I had good cause."),
+    remark: "Compact, and getting more so.",
   },
   Guest {
     name: "Sister Needle",
@@ -212,6 +224,7 @@ pub const all: List<Guest> = [
     pitch: ("I'm from the blood bank. Just a scratch.", "We're hoping that your sap's a match."),
     farewell: "All done! That didn't hurt. You'll do!",
     remains: ("But that's her needle, in your gum!", "A toothpick, dear. I do keep some."),
+    remark: "Healthy appetite.",
   },
   Guest {
     name: "Comrade Emmet",
@@ -228,5 +241,6 @@ pub const all: List<Guest> = [
     pitch: ("I'm from the union. Do your roots", "get weekends off, and proper boots?"),
     farewell: "The motion's passed! We've seen it through!",
     remains: ("But that's her banner, on your spike!", "A napkin, dear. They look alike."),
+    remark: "Conditions unacceptable.",
   },
 ]

@@ -3,39 +3,33 @@
 // Prints comic verse duels between a flytrap and its guests.
 import io
 import system
-import ./dealer { Dealer }
-import ./guests
-import ./poem
+import ./book { Book }
 import ./request { Request }
-import ./verse { Word }
-import ./words
 
 // A seed that we choose is short enough to type again.
 const fresh_seeds = 1_000_000
 
 // Prints the seed, so that the user can ask for the same verse again.
-fn new_dealer(chosen_seed: Int?) -> Dealer {
+fn open_book(chosen_seed: Int?) -> Book {
   seed = chosen_seed else Random.below(fresh_seeds)
-  Console.print("[seed {seed}]")
-  Dealer(seed)
-}
-
-fn print_poem(edit dealer: Dealer, chosen_word: Word?) {
-  guest = dealer.deal(guests.all)
-
-  // A word is dealt even if one was chosen, so that naming a poem's own word doesn't change it.
-  dealt_word = dealer.deal(words.all)
-  Console.print("\n{guest.name.upper_ascii()}\n{guest.description}\n")
-  for line in poem.compose(edit dealer, guest, chosen_word else dealt_word, none).lines {
-    Console.print(line)
-  }
+  Console.print("[seed {seed}]\n")
+  Book(seed)
 }
 
 fn answer(asked: Request) {
   match asked {
     :poem(word, seed) => {
-      var dealer = new_dealer(seed)
-      print_poem(edit dealer, word)
+      var visitors = open_book(seed)
+      Console.print(visitors.next_page(word).join("\n"))
+    }
+    :book(size, seed) => {
+      var visitors = open_book(seed)
+      for _ in 0..size {
+        Console.print(visitors.next_page(none).join("\n"))
+        Console.print("\n                * * *\n")
+      }
+
+      Console.print(visitors.register())
     }
     :help => Console.print(request.help())
   }

@@ -1,6 +1,7 @@
 // These tests run the real main on a simulated machine.
 import server/scenarios { CommandResult, run_command, start_command }
 import ./reader { expect_fair_poem }
+import ./words
 
 fn with_tool(scene: fn()) { scenarios.run(main, autostart: false, scene) }
 
@@ -29,6 +30,17 @@ test "the seed that's printed brings the same poem back" with scenarios {
     expect printed("poem {seed}") == first
     expect words.all.count(word => printed("poem {word} {seed}") == first) == 1
     expect printed("poem").lines()[1..] != first.lines()[1..]
+  })
+}
+
+test "a book has as many poems as were asked for, and then the register" with scenarios {
+  with_tool(() => {
+    text = printed("book 4 seed 9")
+    expect text == printed("book 4 seed 9") and text.starts_with(printed("poem seed 9"))
+
+    parts = text.split_text("* * *").list()
+    expect parts.map(part => part.count("“One.”")) == [1, 1, 1, 1, 0]
+    expect parts[4].trim().starts_with("THE VISITORS' BOOK")
   })
 }
 

@@ -2,15 +2,20 @@
 import ./verse { Word }
 import ./words
 
-pub type Request = poem(word: Word?, seed: Int?) | help
+pub type GuestCount = Int where it >= 1
 
-pub type Refusal = unknown_request(Text) | unknown_word(Text) | bad_seed(Text)
+pub type Request = poem(word: Word?, seed: Int?) | book(size: GuestCount, seed: Int?) | help
+
+pub type Refusal = unknown_request(Text) | unknown_word(Text) | bad_size(Text) | bad_seed(Text)
+
+const usual_book_size = 6
 
 pub Refusal is Shown {
   fn text(self) -> Text {
     match self {
       :unknown_request(line) => "I don't know how to “{line}”. Try “help”."
       :unknown_word(word) => "I have no rhymes for “{word}”. Try {word_list()}."
+      :bad_size(size) => "A book needs a number of guests, from 1 up, and “{size}” won't do."
       :bad_seed(seed) => "A seed is a whole number that fits in 64 bits, and “{seed}” isn't."
     }
   }
@@ -21,7 +26,10 @@ fn word_list() -> Text { words.all.map(word => word.name).join(", ") }
 pub fn help() -> Text {
   """
     poem         one visit
-    poem WORD    one visit, about {word_list()}
+    poem WORD    one visit, about a word of your choice:
+                 {word_list()}
+    book         a visitors' book, with {usual_book_size} guests
+    book N       a visitors' book, with N guests
     help         this list
     Add “seed N” to a request to get the same verse each time.
     """
@@ -31,6 +39,11 @@ fn find_word(name: Str) -> Word {
   from constants
 
   words.all.first_where(word => word.name == name) else fail Refusal.unknown_word(name)
+}
+
+fn parse_size(digits: Str) -> GuestCount {
+  number = digits.to_int() else fail Refusal.bad_size(digits)
+  GuestCount.of(number) else fail Refusal.bad_size(digits)
 }
 
 // Takes a final "seed N" off a request.
@@ -50,6 +63,8 @@ pub fn parse(line: Str) -> Request {
   match parts {
     ["poem"] => :poem(none, seed)
     ["poem", name] => :poem(find_word(name), seed)
+    ["book"] => :book(usual_book_size, seed)
+    ["book", size] => :book(parse_size(size), seed)
     ["help" | "--help" | "-h"] => :help
     else => fail Refusal.unknown_request(line.trim())
   }

@@ -11,3 +11,9 @@ test "a request that makes no sense is refused" {
   expect parse("poem seed x") fails :bad_seed("x")
   expect parse("poem seed 9223372036854775808") fails :bad_seed(_)
 }
+
+test "a book has any number of guests from 1 up" {
+  expect parse("book") is :book(6, none)
+  expect parse("book 1 seed 2") is :book(1, some(2))
+  expect parse("book {each("0", "-1", "tea", "9223372036854775808")}") fails :bad_size(_)
+}

@@ -1,0 +1,89 @@
+// A visitors' book: one visit after another, and then the register. A lone poem is a first page.
+import unicode
+import ./dealer { Dealer }
+import ./guests { Guest }
+import ./poem { Predecessor }
+import ./trap { Fate }
+import ./verse { Word }
+import ./words
+
+// A guest only asks after one of this many before. The dealer doesn't bring a name back so soon, so
+// there's never any doubt about who is meant.
+const living_memory = 3
+
+type Entry {
+  guest: Guest,
+  // In a long book, a name comes round again on a relative.
+  generation: Int,
+  word: Text,
+  fate: Fate,
+  was_asked_after: Bool = false,
+}
+
+pub type Book { dealer: Dealer, entries: List<Entry> = [], generations: Map<Text, Int> = Map() }
+
+pub fn Book.new(seed: Int) -> Book { Book { dealer: Dealer(seed) } }
+
+fn full_name(guest: Guest, generation: Int) -> Text {
+  if generation == 1 { guest.name } else { "{guest.name} No. {generation}" }
+}
+
+// The second guest always asks after the first, and most of the rest ask too. Nobody is asked after
+// twice.
+fn Book.choose_predecessor(edit self) -> Predecessor? {
+  from self
+
+  if @entries.size > 1 and @dealer.roll(1, 4) == 1 { return none }
+
+  var candidates = List<Int>()
+  for i in max(@entries.size - living_memory, 0)..@entries.size {
+    if not @entries[i].was_asked_after { candidates.push(i) }
+  }
+
+  edit entry = @entries[try @dealer.pick(candidates)]
+  entry.was_asked_after = true
+  Predecessor { guest: entry.guest, fate: entry.fate }
+}
+
+// Receives the next guest, and returns the poem under its heading.
+pub fn Book.next_page(edit self, chosen_word: Word?) -> List<Text> {
+  guest = @dealer.deal(guests.all)
+
+  // A word is dealt even if one was chosen, so that naming a poem's own word doesn't change it.
+  dealt_word = @dealer.deal(words.all)
+  word = chosen_word else dealt_word
+  asks_after = @choose_predecessor()
+  outcome = poem.compose(edit @dealer, guest, word, asks_after)
+
+  edit generation = @generations.get_or_insert(guest.name, 0)
+  generation += 1
+  @entries.push(Entry { guest, generation, word: word.name, fate: outcome.fate })
+
+  heading: List<Text> = [full_name(guest, generation).upper_ascii(), guest.description, ""]
+  heading + outcome.lines
+}
+
+table as_the_plant_counts(number: Int) -> Str {
+  0    => "none"
+  1    => "one"
+  2    => "two"
+  else => "plenty"
+}
+
+fn Entry.row(self) -> List<Text> {
+  remark = match @fate {
+    :escaped => "“{@guest.remark}”"
+    :eaten => "(stayed for dinner)"
+  }
+
+  [full_name(@guest, @generation), @word, remark]
+}
+
+fn Book.tally(self, fate: Fate) -> Str {
+  as_the_plant_counts(@entries.count(entry => entry.fate == fate))
+}
+
+pub fn Book.register(self) -> Text {
+  rows = unicode.format_table(@entries.map(entry => entry.row()), [])
+  "THE VISITORS' BOOK\n\n{rows}\nLeft: {@tally(:escaped)}. Stayed: {@tally(:eaten)}."
+}
