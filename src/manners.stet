@@ -189,7 +189,7 @@ const scholarly = Manner {
     ("“I'm still digesting what $he said.", "I've done the legs, but not the head.”"),
   ],
   sulks: [
-    ("“$He was a rounding error. Please", "don't ask about my absentees.”"),
+    ("“$He was a rounding error, which", "I'm told is quite a common hitch.”"),
     ("“$He didn't count. Or I did not.", "I'd rather that we both forgot.”"),
   ],
 }

@@ -25,6 +25,6 @@ pub const enquiries_after_shaken: List<Couplet> = [
   ("Poor $Name only mimes,", "and faints if anybody rhymes."),
   ("Did $Name lunch with you?", "$He's hiding in a tennis shoe."),
   ("Was $Name here last week?", "$He saw some cress, and gave a shriek."),
-  ("Poor $Name came home strange.", "$He just says ‘um.’ It's quite a change."),
+  ("Poor $Name came home numb.", "And now $he's only saying ‘um.’"),
   ("Has $Name called? You see,", "$he ran a mile to dodge a pea."),
 ]

@@ -17,7 +17,7 @@ times rhymes mimes
 call/recall wall small all
 sweet meet beat feet neat greet treat
 sun one bun none/nun begun/gun fun pun run
-ease knees sneeze trees please absentees
+ease knees sneeze trees please
 played stayed serenade
 plant shan't
 cream dream
@@ -27,11 +27,11 @@ flaw jaw raw
 hunch lunch
 found around ground bound sound
 rain again weathervane lane complain/explain spain cane jane entertain dunblane champagne/campaign/pain mein/main seine disdain/dane chain cellophane
-pie try tie supply/reply shy cry nigh why fly eye sky sigh dry high sty fry lie alibi die my guy
+pie thigh try tie supply/reply shy cry nigh why fly eye sky sigh dry high sty fry lie alibi die my guy
 cat hat that mat rat fat sat flat chat gnat bat brat plutocrat/autocrat prat cravat thermostat habitat proletariat drat splat
 jam am tram ham sam clam sham amsterdam lamb pram pam exam swam spam scam yam slam telegram/gram/diagram cram
 car far tar/guitar bar ajar papa are/caviar star cigar reservoir spa tsar/bazaar/bizarre ha samovar hurrah blah
-rum hum numb chum glum become/come some/sum dumb plum thumb mum yum scum gum tum swum slum bum equilibrium/pandemonium/aquarium
+rum hum numb chum glum become/come some/sum dumb plum thumb mum yum scum gum tum swum slum bum um/equilibrium/pandemonium/aquarium
 pen when then ten men hen glen ken den wren ben zen fen gwen yen len sven n/cayenne
 last fast
 drop stop
@@ -85,4 +85,4 @@ end friend
 would good
 spell well tell
 week shriek
-strange change
+which hitch

@@ -18,7 +18,7 @@ pub const word = Word {
     ("Where was young Goldie, when she fled?", "Asleep in Baby Bear's own"),
     ("Where do the roses grow? The shed?", "No, no, they're in the flower"),
     ("You're cross today. You've not been fed?", "I left the wrong side of my"),
-    ("That pea! The princess bruised and bled!", "Well, who puts peas inside a"),
+    ("That pea! The princess bruised and bled!", "That comes of peas inside a"),
   ],
   neat_swerves: ["place of zed", "pillow sled", "quilted bread"],
   wordy_swerves: [

@@ -7,8 +7,8 @@ pub const word = Word {
     ("Your sill is such a charming site.", "You get a lovely lot of LIGHT."),
   ],
   gentle_baits: [
-    ("It's getting dark. Are you all right?", "Could we switch on the"),
-    ("That bulb is really far too bright.", "I'll just turn down the"),
+    ("It's getting dark. Are you all right?", "I'll just switch on the"),
+    ("That bulb is really far too bright.", "Then let me dim the"),
     ("It's much too dim to take a bite.", "You need a better"),
     ("The tunnel ends! And what's in sight?", "At last, I see the"),
   ],

@@ -10,7 +10,7 @@ pub const word = Word {
     ("Do sign the book. Just tell me when.", "I'll go and get my"),
     ("Your pocket's blue. What's leaking, then?", "It's this confounded"),
     ("No chalk? No crayon? Well, what then?", "I tend to use a"),
-    ("I'd like that written down by ten.", "Then could I have a"),
+    ("I'd like that written down by ten.", "Then kindly pass a"),
   ],
   pressing_baits: [
     ("What beats the sword, say clever men?", "What's mightier? They say the"),

@@ -4,7 +4,7 @@ pub const word = Word {
   name: "pie",
   mentions: [
     ("I've had my lunch, or had a try:", "a rather disappointing PIE."),
-    ("Excuse the gravy on my tie.", "I stopped off briefly in a PIE."),
+    ("Excuse the gravy on my thigh.", "I stopped off briefly in a PIE."),
   ],
   gentle_baits: [
     ("Those apples are in good supply.", "They'd make a lovely"),
