@@ -1,10 +1,11 @@
-// flytrap REQUEST
+// flytrap [REQUEST]
 //
-// Prints comic verse duels between a flytrap and its guests.
+// Prints comic verse duels between a flytrap and its guests. It answers the request on its command
+// line, or if there's none, one on each line of standard input.
 import io
 import system
 import ./book { Book }
-import ./request { Request }
+import ./request { Refusal, Request }
 
 // A seed that we choose is short enough to type again.
 const fresh_seeds = 1_000_000
@@ -32,13 +33,38 @@ fn answer(asked: Request) {
       Console.print(visitors.register())
     }
     :help => Console.print(request.help())
+    :quit => {}
+  }
+}
+
+fn complain(refusal: Refusal) { Log.line("flytrap: {system.unquoted_line(refusal.text())}") }
+
+fn converse() {
+  if Terminal.is_terminal(:input) { Console.print("DON'T SAY IT TWICE\n\n{request.help()}\n") }
+
+  var input = io.stdin()
+  while input.read_line() is some(line) {
+    asked = request.parse(line.utf8_lossy()) catch refusal {
+      complain(refusal)
+      continue
+    }
+
+    if asked is :quit { return }
+    answer(asked)
+    Console.print("")
   }
 }
 
 fn main() -> u8 {
-  line = Env.args().map(argument => "{argument}").join(" ")
-  asked = request.parse(line) catch refusal {
-    return io.report(2, "flytrap: {system.unquoted_line(refusal.text())}")
+  arguments = Env.args().map(argument => "{argument}")
+  if arguments.is_empty() {
+    converse() catch e { return io.report(2, "flytrap: {e}") }
+    return 0
+  }
+
+  asked = request.parse(arguments.join(" ")) catch refusal {
+    complain(refusal)
+    return 2
   }
 
   answer(asked)

@@ -1,5 +1,5 @@
 // These tests run the real main on a simulated machine.
-import server/scenarios { CommandResult, run_command, start_command }
+import server/scenarios { CommandResult, becomes_true, run_command, start_command }
 import ./reader { expect_fair_poem }
 import ./words
 
@@ -41,6 +41,28 @@ test "a book has as many poems as were asked for, and then the register" with sc
     parts = text.split_text("* * *").list()
     expect parts.map(part => part.count("“One.”")) == [1, 1, 1, 1, 0]
     expect parts[4].trim().starts_with("THE VISITORS' BOOK")
+  })
+}
+
+test "each line of input is answered, a refusal isn't the end, and quit is" with scenarios {
+  with_tool(() => {
+    input = "poem seed 1\npoem orange\nbook 2 seed 3\r\nquit\npoem\n"
+    run = run_command("", input: input)
+    expect run.exit_code == 0
+    expect run.stdout == "{printed("poem seed 1")}\n{printed("book 2 seed 3")}\n"
+    expect run.stderr.starts_with("flytrap: I have no rhymes for “orange”.")
+    expect run_command("", input: "") == CommandResult {}
+  })
+}
+
+test "at a terminal, it says what to ask for, and answers each line as it comes" with scenarios {
+  with_tool(() => {
+    session = start_command("", has_terminal: true)
+    expect becomes_true(1s, () => session.terminal_output().contains("book N"))
+    session.type_text("\n")
+    expect becomes_true(1s, () => session.terminal_output().contains("“One.”"))
+    session.type_text("quit\n")
+    expect session.wait_for_exit(1s) == 0
   })
 }
 

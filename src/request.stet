@@ -4,7 +4,7 @@ import ./words
 
 pub type GuestCount = Int where it >= 1
 
-pub type Request = poem(word: Word?, seed: Int?) | book(size: GuestCount, seed: Int?) | help
+pub type Request = poem(word: Word?, seed: Int?) | book(size: GuestCount, seed: Int?) | help | quit
 
 pub type Refusal = unknown_request(Text) | unknown_word(Text) | bad_size(Text) | bad_seed(Text)
 
@@ -25,12 +25,13 @@ fn word_list() -> Text { words.all.map(word => word.name).join(", ") }
 
 pub fn help() -> Text {
   """
-    poem         one visit
+    poem         one visit (an empty line does the same)
     poem WORD    one visit, about a word of your choice:
                  {word_list()}
     book         a visitors' book, with {usual_book_size} guests
     book N       a visitors' book, with N guests
     help         this list
+    quit         leave while you can
     Add “seed N” to a request to get the same verse each time.
     """
 }
@@ -61,11 +62,12 @@ pub fn parse(line: Str) -> Request {
   var parts = lowered.words().list()
   seed = take_seed(edit parts)
   match parts {
-    ["poem"] => :poem(none, seed)
+    [] | ["poem"] => :poem(none, seed)
     ["poem", name] => :poem(find_word(name), seed)
     ["book"] => :book(usual_book_size, seed)
     ["book", size] => :book(parse_size(size), seed)
     ["help" | "--help" | "-h"] => :help
+    ["quit" | "exit"] => :quit
     else => fail Refusal.unknown_request(line.trim())
   }
 }

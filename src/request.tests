@@ -1,5 +1,5 @@
 test "a poem may have a word and a seed, in any capitals" {
-  expect parse("poem") is :poem(none, none)
+  expect parse(each("poem", "", "  ")) is :poem(none, none)
   expect parse("poem seed -4") is :poem(none, some(-4))
   expect parse("  Poem TEA  seed 7 ") is :poem(some(word), some(7)) and word.name == "tea"
 }

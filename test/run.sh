@@ -12,3 +12,19 @@ code=0
 test "$code" = 2
 test ! -s out
 grep -q 'no rhymes for “orange”' err
+
+# A line of input gets the same answer as the command line, and then a blank line.
+printf 'poem tea seed 7\nquit\n' | "$PROGRAM" > asked
+echo | cat first - | cmp - asked
+
+# In a very long book, the trap shuts on just those poems that have their word in them twice.
+"$PROGRAM" book 20000 seed 1 | LC_ALL=C awk '
+  /^ +\* \* \*$/ {
+    times = gsub(word, "", text)
+    if (word == "" || times != (last == "“Two.”" ? 2 : 1)) { print "unfair: " text; exit 1 }
+    poems++; text = ""; word = ""; next
+  }
+  /murmured, “One.”$/ { n = split(before_last, parts, /[^A-Z]+/); word = tolower(parts[n - 1]) }
+  /./ { text = text " " tolower($0); before_last = last; last = $0 }
+  END { if (poems != 20000) { print "only " poems " fair poems"; exit 1 } }
+'
