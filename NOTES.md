@@ -17,3 +17,18 @@
 5. A guest's swerves never grow calmer, and no poem repeats a line.
 6. A guest only asks after someone who came earlier, and the plant's answer fits what became of them.
 7. The same request with the same seed gives me the same verse.
+
+## Other rules that a user would notice
+- The forbidden word is printed in capitals wherever it's said, as in "tRAIN". The guest gets to
+  finish the longer word before the trap shuts.
+- Setups are four iambs long, in a southern English accent. A guest's swerves lose the metre as they
+  worsen, and at the very worst the rhyme, on purpose.
+- About half of the guests are eaten.
+- No guest comes twice in a book's first twelve poems, and no word in its first ten. After that a
+  name returns on a relative, as "Mister Bagshaw No. 2".
+- A book's second guest always asks after the first. Most later ones ask after one of the last three,
+  and nobody is asked after twice.
+- A book ends with a register of its guests. The plant does the totals, so above two they're "plenty".
+- A seed gives the same verse only until the verse itself is edited.
+- A request that's refused gets one line on standard error. On the command line the exit code is then
+  2. On standard input the program goes on to the next line, and still exits with 0.
