@@ -54,7 +54,6 @@ fn second_saying(script: [Text], word: [u8]) -> Place? {
     invariant 0 <= count <= 1 and count == times_said(script[..line], word)
 
     for byte in 0..text.size {
-      invariant 0 <= count <= 1
       invariant count
         == times_said(script[..line], word) + times_said_before(text.bytes, word, byte)
 
