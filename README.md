@@ -35,8 +35,9 @@ script is left whole.
 **Only tested:**
 - Where in its line the guest is cut off, and that what's printed is what the trap left.
 - Rhyme and metre. Every setup, and every other line that's meant to, is checked in each pairing that
-  it can appear in. The judge is a hand-written list of stresses and one of rhymes, in test/, so it's
-  as good as they are. It lets a word of one syllable fall on or off the beat, unless it's an article.
+  it can appear in. The judge is three hand-written lists in test/, of stresses, weak words and
+  rhymes, so it's as good as they are. It lets a weak word such as "of" take a beat, but not twice
+  running, not between two stresses, and only once in a setup.
 - That only the guest says the word, that “One.” follows, that the swerves get worse, and that a
   survivor leaves after the plant has lost count.
 - That guests ask after the right people and get a fitting answer, and that a seed repeats.
@@ -44,4 +45,4 @@ script is left whole.
 ## Adding verse
 The words are in src/words/, and src/verse.stet says what each needs. The rest of the verse is in
 src/guests.stet, src/manners.stet and src/narration.stet. The tests name any line that doesn't scan,
-doesn't rhyme or has a forbidden word hidden in it, and any word that the two lists lack.
+doesn't rhyme or has a forbidden word hidden in it, and any word that the lists lack.

@@ -80,7 +80,7 @@ const mournful = Manner {
     ("The flytrap gave a hollow moan.", "(Its hollowness was widely known.)"),
   ],
   feints: [
-    ("“Go, then,” the plant said. “I shan't mind.", "But say goodbye. It would be kind.”"),
+    ("“Go, then,” the plant said. “Never mind.", "But say goodbye. It would be kind.”"),
     ("The flytrap drooped. “I'm done, I fear.", "Say something, as you disappear.”"),
   ],
   lapses: [

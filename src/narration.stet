@@ -16,7 +16,7 @@ pub const enquiries_after_missing: List<Couplet> = [
   ("Has $Name been this way?", "I'm told $he planned to, yesterday."),
   ("Is $Name here at all?", "$He mentioned that $he meant to call."),
   ("Did $Name call on you?", "$He's rather badly overdue."),
-  ("Dear $Name can't be found.", "I wondered if $he'd been around."),
+  ("Dear $Name can't be found.", "I thought $he might have come around."),
   ("Is $Name still your guest?", "I know $his mother's most distressed."),
 ]
 

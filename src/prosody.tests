@@ -1,10 +1,14 @@
-// An ear for the tests: it judges metre and rhyme by two hand-written lists, and panics at a word
+// An ear for the tests: it judges metre and rhyme by hand-written lists, and panics at a word
 // that they don't have, so that nothing passes by guesswork.
 
 const stress_list: [u8] = embed "../test/stresses.txt"
+const weak_list: [u8] = embed "../test/weak_words.txt"
 const rhyme_list: [u8] = embed "../test/rhymes.txt"
 
-type Stress = on_beat | off_beat | either
+// A longer word has one main stress, and its other syllables are minor. A word of one syllable is
+// strong, weak or an article. A weak one that ends a phrase, as in "The kettle's on", counts as
+// minor.
+type Stress = main_stress | minor | strong | weak | article
 
 // Two words rhyme if they have the same ending, and come to it by different sounds.
 data Sound { ending: Int, onset: Int }
@@ -15,18 +19,26 @@ fn rows(list: [u8]) -> List<Str> {
 }
 
 fn stress_of(syllable: Str) -> Stress {
-  if syllable != syllable.lower_ascii() { :on_beat } else { :either }
+  if syllable != syllable.lower_ascii() { :main_stress } else { :minor }
 }
 
 fn read_stresses() -> Map<Text, List<Stress>> {
   var found = Map<Text, List<Stress>>()
   for row in rows(stress_list) {
     for entry in row.words() {
-      found[entry.replace("-", "").lower_ascii()] = entry.split('-').map(stress_of)
+      found[entry.replace("-", "").lower_ascii()] = if entry.has('-') {
+        entry.split('-').map(stress_of)
+      } else {
+        [:strong]
+      }
     }
   }
 
-  for article in ["a", "an", "the"] { found[article] = [:off_beat] }
+  for row in rows(weak_list) {
+    for word in row.words() { found[word] = [:weak] }
+  }
+
+  for article in ["a", "an", "the"] { found[article] = [:article] }
   found
 }
 
@@ -43,6 +55,7 @@ fn read_sounds() -> Map<Text, Sound> {
 
 const stresses = read_stresses()
 const sounds = read_sounds()
+const between_phrases = ascii_set(".,:;!?()")
 const between_words = ascii_set_where(c => not c.is_letter() and c != '\'')
 
 fn words_of(line: Str) -> List<Text> {
@@ -51,22 +64,55 @@ fn words_of(line: Str) -> List<Text> {
   plain.split_in(between_words).filter(word => word != "").map(word => "{word}")
 }
 
-// The number of syllables, or none unless they go "da DUM da DUM" from start to finish.
-pub fn iambic_length(line: Str) -> Int? {
-  var length = 0
-  for word in words_of(line) {
-    syllables = stresses.get(word) else panic("stresses.txt lacks {word}")
-    for stress in syllables {
-      length += 1
-      clash: Stress = if length % 2 == 0 { :off_beat } else { :on_beat }
-      if stress == clash { return none }
+fn syllables_of(line: Str) -> List<Stress> {
+  var syllables = List<Stress>()
+
+  // An ellipsis is only a hesitation, so the phrase goes on after it.
+  for phrase in line.replace("...", " ").split_in(between_phrases) {
+    words = words_of(phrase)
+    for i, word in words {
+      listed = stresses.get(word) else panic("stresses.txt lacks {word}")
+      ends_phrase = i == words.size - 1
+      if ends_phrase and listed == [:weak] { syllables.push(:minor) } else { syllables += listed }
     }
   }
 
-  length
+  syllables
+}
+
+fn is_stressed(syllable: Stress?) -> Bool { syllable is some(:main_stress | :strong) }
+
+// The beats are the second syllable, the fourth and so on. The metre can lift a weak word onto one,
+// but not twice running, and not from between two stresses.
+fn fits_its_place(syllables: [Stress], at: Size) -> Bool {
+  if at % 2 == 0 { return syllables[at] is not :main_stress }
+
+  match syllables[at] {
+    :main_stress | :minor | :strong => true
+    :article => false
+    :weak => syllables.get(at - 2) is not some(:weak)
+      and not (is_stressed(syllables.get(at - 1)) and is_stressed(syllables.get(at + 1)))
+  }
+}
+
+// The number of syllables, or none unless they go "da DUM da DUM" from start to finish.
+pub fn iambic_length(line: Str) -> Int? {
+  syllables = syllables_of(line)
+  for at in 0..syllables.size {
+    if not fits_its_place(syllables, at) { return none }
+  }
+
+  syllables.size
 }
 
 fn scans(line: Str) -> Bool { iambic_length(line) == 8 }
+
+// A setup has to set the beat, so that the reader hears the word coming. Only one of its four beats
+// may be a weak word.
+fn scans_firmly(line: Str) -> Bool {
+  syllables = syllables_of(line)
+  scans(line) and [1, 3, 5, 7].count(beat => syllables[beat] is :weak) <= 1
+}
 
 fn last_sound(line: Str) -> Sound {
   words = words_of(line)
@@ -87,6 +133,11 @@ pub fn expect_that(is_true: Bool, complaint: Str) {
 
 pub fn expect_to_scan(line: Str) { expect_that(scans(line), "doesn't scan: {line}") }
 
+pub fn expect_setup(line: Str, word: Str) {
+  expect_that(scans_firmly(line), "doesn't scan firmly: {line}")
+  expect_rhyme(line, word)
+}
+
 pub fn expect_rhyme(first: Str, second: Str) {
   expect_that(rhymes(first, second), "doesn't rhyme: {first} / {second}")
 }
@@ -98,13 +149,26 @@ pub fn expect_couplet(first: Str, second: Str) {
 }
 
 test scans {
-  "Do stay, it's very nearly three."    => true
-  "I'd love a cup of... warm brown sea" => true
-  "Do stay, it's nearly three."         => false
-  "Do stay, it's very nearly three, do" => false
-  "Very nearly three, it's, do stay"    => false
-  "Do stay, I'd love a warm brown sea"  => true
-  "Do stay, I'd love warm a brown sea"  => false
+  "Do stay, it's very nearly three."       => true
+  "I'd love a cup of... warm brown sea"    => true
+  "Do stay, it's nearly three."            => false
+  "Do stay, it's very nearly three, do"    => false
+  "Very nearly three, it's, do stay"       => false
+  "Do stay, I'd love a warm brown sea"     => true
+  "Do stay, I'd love warm a brown sea"     => false
+  "Stay, it is of to and at three."        => false
+  "I thought that I was in a stew."        => false
+  "Cats and dogs like milk with brown tea" => false
+  "The plant is on the carpet, dear."      => true
+  "Come in, old thing, and have some tea." => true
+  "Come in old boots, and have some tea."  => false
+}
+
+test scans_firmly {
+  "Do stay, it's very nearly three."  => true
+  "The plant is on the carpet, dear." => true
+  "What's in the bag? Is it a bat?"   => false
+  "Do stay, it's nearly three."       => false
 }
 
 test rhymes {

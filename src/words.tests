@@ -1,5 +1,7 @@
 // Every line of every word, in every pairing that a poem can put it in.
-import ./prosody { expect_couplet, expect_rhyme, expect_that, expect_to_scan, iambic_length }
+import ./prosody {
+  expect_couplet, expect_rhyme, expect_setup, expect_that, expect_to_scan, iambic_length,
+}
 
 fn times_in(line: Str, word: Word) -> Int { line.lower_ascii().count(word.name) }
 
@@ -16,12 +18,14 @@ test "a mention is a couplet that ends with the word" {
 test "every setup scans, and the word would complete its rhyme and its reply's metre" {
   for word in all {
     for (setup, reply) in word.gentle_baits {
-      expect_to_scan(setup)
-      expect_rhyme(setup, word.name)
+      expect_setup(setup, word.name)
       expect_that(iambic_length("{reply} {word.name}") == 6, reply)
     }
 
-    for (setup, reply) in word.pressing_baits { expect_couplet(setup, "{reply} {word.name}") }
+    for (setup, reply) in word.pressing_baits {
+      expect_setup(setup, word.name)
+      expect_to_scan("{reply} {word.name}")
+    }
   }
 }
 

@@ -1,6 +1,6 @@
-# How each word in the verse is said, in a southern English accent. Hyphens divide the syllables, and
-# the main stress is in capitals. A word of one syllable may fall on the beat or off it, apart from
-# "a", "an" and "the".
+# How each word in the verse is said, in a southern English accent. Hyphens divide the syllables,
+# and the main stress is in capitals. A word of one syllable is stressed, unless it's an article or
+# is in weak_words.txt.
 a a-BOUT AB-so-lute ab-so-LUTE-ly ab-SORB-ing ac-CLAIM a-DIEU ad-VICE a-GAIN aged a-GO a-GREES ah
 AIR-borne a-JAR a-LERT AL-i-bi AL-ice a-LIKE all AL-most AL-so AL-ways am a-MONG AM-ple am-ster-DAM
 an and a-NOTH-er AN-swer ant an-TIQUE AN-y AN-y-bod-y AN-y-where ap-PEAL AP-pe-tite AP-ple AP-ples
@@ -8,7 +8,7 @@ are ark a-ROUND ar-RIVED as ask asked a-SLEEP at ate aunt AUNT-ie AUNT-ie's AU-t
 BA-ba's BA-by back BACK-wards BAD-ly bag bags BAG-shaw bake BALL-point bal-ly-HOO bam-BOO bank
 BAN-ner bar based BASK-ing bat ba-ZAAR be bear's beat beats be-COME bed be-DAZ-zled BED-lam
 be-DRAG-gled been BEE-tle be-FORE be-GINS be-GUN be-HIND BE-ing be-LIEVE be-LIEVED ben be-NEATH
-BENT-ley BER-ries BER-ry best BET-ter be-TWEEN be-YOND big BIG-gest BI-jou BI-ro bit bite BIT-ing
+BENT-ley BER-ries BER-ry be-SIDE best BET-ter be-TWEEN be-YOND big BIG-gest BI-jou BI-ro bit bite BIT-ing
 black BLACK-birds blame blast bled bless blew BLINK-ing BLIS-ter blocked blood blots BLOT-ter blow
 blue BLUE-bot-tle board boil book boomed boot boots born BOS-ton both BOT-tle BOT-tled bound
 BOUND-er bour-geoi-SIE bowed brain brat bread brew BRIEF-case BRIEF-ly bri-GADE bright BRIT-ish
@@ -34,7 +34,7 @@ EN-cores end ends EN-e-my e-NOR-mous en-QUIR-ies EN-ter en-ter-TAIN ER-ror E-ven
 ex-AM ex-CLUD-ed ex-CUSE EX-pert ex-PLAIN eye eyes
 faced FAHR-en-heit failed faint faints fair fair's fairs faith falls FA-mous far FARM-er fast fat
 FA-tal fate fear FEATH-er fed fee feed feel feet fell felt fen few FID-dle fight FIG-ures file
-FILL-ings find fine fire first five flan FLAP-ping flask flat flaw flea's fled flew flight floor
+FILL-ings fills find fine fire first five flan FLAP-ping flask flat flaw flea's fled flew flight floor
 floss flow FLOW-er fly FLY-trap foe folk food FOOT-prints for force ford FORE-cast for-GIVE for-GOT
 FOR-ty fought found FOUN-tain four free friend friends fright from front fruit fry full fun fur fuss
 game GAR-age GAR-den gate gave gene GEN-e-sis GEN-tle GENT-ly get GET-ting GIN-ger give gives
@@ -91,7 +91,7 @@ spike SPILL-ing SPLEN-did spoon spot spots sprang spread sprite squashed squid S
 stand star start START-ed starts STATE-ment stay stayed STAY-ing steak steal steam stem stepped stew
 stewed stick STICK-y still stood stop stopped straight strike stripes stroke stuck STUD-y sty style
 SUBT-ly sub-TRACT-ed such SUD-den SUG-ar SUG-ared suit sum sums sun SUN-day su-PERB sup-PLY
-sup-PORT-ing sus-PENSE sus-PI-cious swabs swam sway swear sweet SWEET-ly swing switch sword swore
+sup-PORT-ing sus-PENSE sus-PI-cious swabs SWAL-low swam sway swear sweet SWEET-ly swing switch sword swore
 sworn swum
 TAIL-coat take TAK-en takes tall tank tape tapped tar tart taste tea tease TED-dy teeth TEL-e-gram
 tell ten tend TEN-nis than thank that that's the them then there there's THER-mo-stat these they

@@ -15,7 +15,7 @@ pub const word = Word {
   pressing_baits: [
     ("Where lurk the monsters children dread?", "They mostly lurk beneath the"),
     ("Four posts, and drapes, for when you wed...", "A fine antique four-poster"),
-    ("Where was young Goldie, when she fled?", "Asleep in Baby Bear's own"),
+    ("And where was Goldie when she fled?", "Asleep in Baby Bear's own"),
     ("Where do the roses grow? The shed?", "No, no, they're in the flower"),
     ("You're cross today. You've not been fed?", "I left the wrong side of my"),
     ("That pea! The princess bruised and bled!", "That comes of peas inside a"),

@@ -18,7 +18,7 @@ pub const word = Word {
     ("You've gone so quiet. Can't we chat?", "My tongue's been taken by the"),
     ("A witch must have a broom, a hat...", "A cauldron, and a big black"),
     ("Nine lives! Who has them? Not the gnat.", "No, that would be the common"),
-    ("What's in the bag? Is it a bat?", "No, peep, and you'll let out the"),
+    ("And what's inside the bag? A bat?", "No, peep, and you'll let out the"),
   ],
   neat_swerves: ["whiskered brat", "plutocrat", "milk-fed prat", "live cravat"],
   wordy_swerves: [

@@ -37,5 +37,5 @@ pub const word = Word {
     "I'm off to get in my pyJAMas.",
     "I really thought I'd hit a JAM!",
   ],
-  close_shaves: ["I thought that I was in a... stew.", "I'm off to don my... night things. Phew."],
+  close_shaves: ["I nearly landed in a... stew.", "I'm off to don my... night things. Phew."],
 }

@@ -36,7 +36,7 @@ pub const word = Word {
     "It's been an absolute deLIGHT!",
     "I'd better go and catch my fLIGHT.",
     "I was, at most, just sLIGHTly scared.",
-    "I'll get off home while there's still LIGHT.",
+    "I'll get off home. We're losing LIGHT.",
   ],
   close_shaves: [
     "It's been a sheer de... sheer... yahoo.",

@@ -14,10 +14,10 @@ pub const word = Word {
   ],
   pressing_baits: [
     ("What beats the sword, say clever men?", "What's mightier? They say the"),
-    ("What has a nib? Is it the hen?", "You're thinking of a fountain"),
+    ("Now, what has got a nib? A hen?", "You're thinking of a fountain"),
     ("Where are the sheep kept, down the glen?", "The farmer shuts them in a"),
     ("A Biro? That's beyond my ken.", "It's just a kind of ballpoint"),
-    ("What's by the inkwell in my den?", "A blotter, and a goose-quill"),
+    ("Beside the inkwell in my den...", "A blotter, and a goose-quill"),
     ("A feather, from a goose or wren...", "Would make a very decent"),
   ],
   neat_swerves: ["stick called Ben", "tube of Zen", "pocket fen", "squid named Gwen"],

@@ -17,7 +17,7 @@ pub const word = Word {
     ("Those singing blackbirds couldn't fly...", "Well, no, not once they're in a"),
     ("What hit that poor clown in the eye?", "It seems to be a custard"),
     ("Vain hopes are something in the sky...", "The phrase, I think, begins with"),
-    ("What do the proud eat, with a sigh?", "A great big slice of humble"),
+    ("The proud must swallow, with a sigh...", "A great big slice of humble"),
     ("And Melton Mowbray? Your reply?", "It's famous for its cold pork"),
   ],
   neat_swerves: ["stew, but dry", "tart, but high", "pastry sty", "roofed-in fry"],

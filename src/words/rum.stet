@@ -17,7 +17,7 @@ pub const word = Word {
     ("What goes with raisin? Don't play dumb.", "In ice cream? Raisin goes with"),
     ("The pudding's lit! It's made of plum...", "And drenched in half a pint of"),
     ("What leaves a pirate's legs so numb?", "I'd say a quart of Navy"),
-    ("What's in that hip flask, by your thumb?", "It's just medicinal. It's"),
+    ("What fills that flask beneath your thumb?", "It's just medicinal. It's"),
     ("What's grog? Just water, says my mum.", "It's water, yes, but mixed with"),
   ],
   neat_swerves: ["pirate yum", "sugar scum", "liquid gum", "warm-the-tum"],

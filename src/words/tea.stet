@@ -36,7 +36,7 @@ pub const word = Word {
     "And thank you for the lovely TEA!",
     "And now I'll simply sTEAl away.",
     "You really are a dreadful TEAse!",
-    "It's time that I got up some sTEAm.",
+    "I must get up a head of sTEAm.",
   ],
   close_shaves: ["And thank you for the... lovely brew.", "We make a splendid... sort of crew."],
 }
