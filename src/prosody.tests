@@ -177,3 +177,23 @@ test rhymes {
   "see", "sea"           => false
   "three", "brew"        => false
 }
+
+// A longer word with no capitals would fit anywhere, and a second entry would hide the first.
+test "the list of stresses has each word once, with one main stress if it's a longer one" {
+  var seen = Set<Text>()
+  for entry in rows(stress_list).flat_map(row => row.words().list()) {
+    word = entry.replace("-", "").lower_ascii()
+    expect_that(not seen.has(word), "listed twice: {entry}")
+    seen.add(word)
+
+    main_stresses = entry.split('-').map(stress_of).count(stress => stress is :main_stress)
+    expect_that(main_stresses == 1 or not entry.has('-'), "needs one main stress: {entry}")
+  }
+}
+
+test "the list of rhymes has each word once" {
+  listed = rows(rhyme_list).flat_map(row => words_of(row))
+  for word in listed {
+    expect_that(listed.count(other => other == word) == 1, "twice: {word}")
+  }
+}
