@@ -1,4 +1,4 @@
-import ./reader { expect_fair_poem }
+import ./reader { expect_fair_poem, expect_fitting_enquiry }
 
 // What a reader can tell from a page.
 data Visit { name: Text, word: Text, was_eaten: Bool, was_asked_after: Bool = false }
@@ -29,6 +29,7 @@ fn check_book(seed: Int, size: Int) {
         else panic("asked after someone who hasn't called")
       edit earlier = visits[latest]
       expect text.contains(other.remains.0) == earlier.was_eaten and not earlier.was_asked_after
+      expect_fitting_enquiry(page, other, earlier.was_eaten)
       earlier.was_asked_after = true
     }
 

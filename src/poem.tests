@@ -1,4 +1,4 @@
-import ./reader { expect_fair_poem }
+import ./reader { expect_fair_poem, expect_fitting_enquiry }
 import ./words
 
 test "any guest may meet any word, and the poem is fair" {
@@ -28,7 +28,7 @@ test "with any word, some guests slip, some nearly do, and some never drop their
   }
 }
 
-test "a guest asks after a predecessor by name, and the plant's answer fits what became of them" {
+test "a guest asks after a predecessor by name, and question and answer both fit their fate" {
   var dealer = Dealer(1)
   for earlier in guests.all {
     for fate in trap.Fate.all {
@@ -36,11 +36,7 @@ test "a guest asks after a predecessor by name, and the plant's answer fits what
       guest = dealer.deal(guests.all.filter(other => other.name != earlier.name))
       lines = compose(edit dealer, guest, word, Predecessor { guest: earlier, fate }).lines
       _ = expect_fair_poem(lines, word.name)
-
-      asked = lines.find_where(line => line.contains(earlier.name)) else panic("nobody asked")
-      answers =
-        manners.all.flat_map(manner => if fate is :eaten { manner.alibis } else { manner.sulks })
-      expect answers.any(answer => earlier.fill_in(answer.0) == lines[asked + 2])
+      expect_fitting_enquiry(lines, earlier, fate is :eaten)
       expect lines.any(line => line.contains(earlier.remains.0)) == (fate is :eaten)
     }
   }

@@ -1,4 +1,7 @@
-// Judges a finished poem as its reader would, from the printed lines and the word alone.
+// Judges a finished poem as its reader would, from the printed lines.
+import ./guests { Guest }
+import ./manners
+import ./narration
 
 // Returns whether the guest was eaten.
 pub fn expect_fair_poem(lines: [Text], word: Str) -> Bool {
@@ -27,4 +30,33 @@ pub fn expect_fair_poem(lines: [Text], word: Str) -> Bool {
   last_spoken = sayings[1].cut_last(' ').1 else panic("a guest's line is indented")
   expect last_spoken.lower_ascii().contains(word) and last_spoken.ends_with("—”")
   true
+}
+
+// The whole stanza that asks after `earlier` fits their fate: the question, the answer and the
+// rest.
+pub fn expect_fitting_enquiry(lines: [Text], earlier: Guest, was_eaten: Bool) {
+  naming = lines
+    .split_where(line => line == "")
+    .filter(stanza => stanza.any(line => line.contains(earlier.name)))
+  expect naming.size == 1
+  stanza = naming[0]
+
+  questions = if was_eaten {
+    narration.enquiries_after_missing
+  } else {
+    narration.enquiries_after_shaken
+  }
+
+  expect questions.any(
+    ((first, second)) => stanza[..2]
+      == [earlier.fill_in("    “{first}"), earlier.fill_in("     {second}”")]
+  )
+
+  answers = manners.all.flat_map(manner => if was_eaten { manner.alibis } else { manner.sulks })
+  expect answers.any(
+    ((first, second)) => stanza[2..4] == [earlier.fill_in(first), earlier.fill_in(second)]
+  )
+
+  (sighting, excuse) = earlier.remains
+  expect stanza[4..].join("\n") == if was_eaten { "    “{sighting}”\n“{excuse}”" } else { "" }
 }
