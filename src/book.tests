@@ -1,7 +1,16 @@
 import ./reader { expect_fair_poem, expect_fitting_enquiry }
 
 // What a reader can tell from a page.
-data Visit { name: Text, word: Text, was_eaten: Bool, was_asked_after: Bool = false }
+data Visit {
+  name: Text,
+  full_name: Text,
+  remark: Text,
+  word: Text,
+  was_eaten: Bool,
+  // How many visits back the guest who's asked after came.
+  looks_back: Int?,
+  was_asked_after: Bool = false,
+}
 
 fn word_on(page: [Text]) -> Text {
   murmur = page.find_where(line => line.ends_with("“One.”")) else panic("the plant never counted")
@@ -9,7 +18,9 @@ fn word_on(page: [Text]) -> Text {
   last.trim_suffix(".”").lower_ascii()
 }
 
-fn check_book(seed: Int, size: Int) {
+// Expects every rule that holds of each book, and returns the visits for any that only hold of
+// most.
+fn read_book(seed: Int, size: Int) -> List<Visit> {
   var book = Book(seed), visits = List<Visit>(), headings = Set<Text>()
   for _ in 0..size {
     page = book.next_page(none)
@@ -20,20 +31,35 @@ fn check_book(seed: Int, size: Int) {
 
     guest = guests.all.first_where(guest => page[0].starts_with(guest.name.upper_ascii()))
       else panic("the heading names nobody")
+    generation = 1 + visits.count(visit => visit.name == guest.name)
+    full_name = guest.name + if generation > 1 { " No. {generation}" } else { "" }
+    expect page[..3] == [full_name.upper_ascii(), guest.description, ""]
+
     text = page.join("\n")
     named = guests.all.filter(other => text.contains(other.name))
     expect named.size <= 1 and (visits.size != 1 or named.size == 1)
+    var looks_back: Int? = none
     for other in named {
       expect other.name != guest.name
       latest = visits.find_last_where(visit => visit.name == other.name)
         else panic("asked after someone who hasn't called")
+      looks_back = visits.size - latest
+      expect visits.size - latest <= 3
+
       edit earlier = visits[latest]
       expect text.contains(other.remains.0) == earlier.was_eaten and not earlier.was_asked_after
       expect_fitting_enquiry(page, other, earlier.was_eaten)
       earlier.was_asked_after = true
     }
 
-    visits.push(Visit { name: guest.name, word, was_eaten })
+    visits.push(Visit {
+      name: guest.name,
+      full_name,
+      remark: guest.remark,
+      word,
+      was_eaten,
+      looks_back,
+    })
   }
 
   expect Set.of(visits.first_items(12).map(visit => visit.name)).size == min(size, 12)
@@ -44,14 +70,18 @@ fn check_book(seed: Int, size: Int) {
   expect rows.size == size + 4
   for i, visit in visits {
     row = rows[i + 2]
-    expect row.starts_with(visit.name) and row.contains("  {visit.word}  ")
-    expect row.ends_with("(stayed for dinner)") == visit.was_eaten
+    expect row.starts_with("{visit.full_name}  ") and row.contains("  {visit.word}  ")
+    expect row.ends_with(
+      if visit.was_eaten { "  (stayed for dinner)" } else { "  “{visit.remark}”" }
+    )
   }
 
   stayed = visits.count(visit => visit.was_eaten)
   numbers = ["none", "one", "two", "plenty"]
   expect rows[size + 3]
     == "Left: {numbers[min(size - stayed, 3)]}. Stayed: {numbers[min(stayed, 3)]}."
+
+  visits
 }
 
 type BookSize = Int where 1 <= it <= 14
@@ -60,7 +90,23 @@ test "guests ask after those who came before, and the register agrees with the p
   seed: Int,
   size: BookSize,
 ) {
-  check_book(seed, size)
+  _ = read_book(seed, size)
 }
 
-test "a book stays straight when every name has come round many times" { check_book(1, 150) }
+test "a book stays straight when every name has come round many times" { _ = read_book(1, 150) }
+
+// The seeds are fixed, and each bound is over three standard deviations from a fair result, so new
+// verse is unlikely to upset this by chance.
+test "about half of the guests are eaten, and most later ones ask after one of the last three" {
+  books = List.filled_by(400, seed => read_book(seed, 12))
+  visits = books.flat_map(book => book)
+  expect 47 <= 100 * visits.count(visit => visit.was_eaten) / visits.size <= 53
+
+  // A lone poem is a book's first.
+  expect 165 <= books.count(book => book[0].was_eaten) <= 235
+
+  later = books.flat_map(book => book[2..])
+  distances = later.filter_map(visit => visit.looks_back)
+  expect 2 * later.size / 3 <= distances.size < later.size
+  expect Set.of(distances) == Set.of([1, 2, 3])
+}
