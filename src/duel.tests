@@ -4,9 +4,10 @@ import ./words
 fn reply(round: Round) -> Text { round.lines[1..].map(line => line.trim()).join(" ") }
 
 test "a duel starts neatly, only gets worse, and never repeats itself" (seed: Int) {
-  // The second duel on a word is dealt from pools that the first has partly used.
+  // Later duels on a word are dealt from pools that have been used up, which is when a pool that's
+  // too small would repeat itself.
   var dealer = Dealer(seed)
-  for word in words.all + words.all {
+  for word in words.all.flat_map(word => List.filled(8, word)) {
     duel = rounds(edit dealer, word)
     expect duel[0].desperation is :neat
     expect duel[duel.size - 1].desperation is :frantic | :wrecked

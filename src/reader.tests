@@ -2,6 +2,23 @@
 import ./guests { Guest }
 import ./manners
 import ./narration
+import ./words
+
+// Each setup is answered by its own reply, and no swerve comes after a more desperate one.
+fn expect_worsening_duel(printed: [Text], name: Str) {
+  word = words.all.first_where(word => word.name == name) else panic("the word has no verse")
+  text = printed.map(line => line.trim()).join(" ")
+  baits = (word.gentle_baits + word.pressing_baits).filter(bait => text.contains(bait.0))
+  expect baits.all(((setup, reply)) => text.contains("“{setup}” “{reply}... "))
+
+  stages = [word.neat_swerves, word.wordy_swerves, word.frantic_swerves, word.wrecked_swerves]
+  places = stages.map(swerves => swerves.filter_map(swerve => text.find_bytes(swerve)).sorted())
+  expect places[..3].all(found => not found.is_empty())
+
+  in_stages = places.flat_map(found => found)
+  expect in_stages.is_sorted() and in_stages.size == baits.size
+  expect text.find_bytes("“One.”") is some(murmur) and murmur < in_stages[0]
+}
 
 // Returns whether the guest was eaten.
 pub fn expect_fair_poem(lines: [Text], word: Str) -> Bool {
@@ -12,14 +29,23 @@ pub fn expect_fair_poem(lines: [Text], word: Str) -> Bool {
   // Only a guest's speech is indented.
   sayings = printed.filter(line => line.lower_ascii().contains(word))
   expect sayings.all(line => line.starts_with("    ") and line.lower_ascii().count(word) == 1)
+  expect sayings.all(line => line.contains(word.upper_ascii()))
+  expect_worsening_duel(printed, word)
 
   first = printed.find(sayings[0]) else panic("the line came from this list")
   expect printed[first + 2].ends_with("murmured, “One.”")
+  expect printed.count(line => line.contains("“One.”")) == 1
 
   text = printed.join("\n")
   has_lost_count = text.contains("lost my count") or text.contains("lost its count")
   if sayings.size == 1 {
     expect has_lost_count and not text.contains("Two")
+
+    // The plant loses count, and then the guest who arrived gets away.
+    guest =
+      guests.all.first_where(guest => text.contains(guest.arrival[0])) else panic("nobody arrived")
+    expect lines.last_items(2) == [guest.getaway.0, guest.getaway.1]
+    expect lines.last_items(6).any(line => line.contains("count"))
     return false
   }
 

@@ -49,6 +49,18 @@ test "a wordy swerve overruns on the beat, and it and a frantic one still rhyme"
   }
 }
 
+test "a frantic swerve rambles on further than any wordy one, and a wrecked one is just a shout" {
+  for word in all {
+    for swerve in word.frantic_swerves {
+      expect_that(word.wordy_swerves.all(wordy => swerve.size > 2 * wordy.size), swerve)
+    }
+
+    for swerve in word.wrecked_swerves {
+      expect_that(swerve == swerve.upper_ascii() and swerve.ends_with("!"), swerve)
+    }
+  }
+}
+
 test "no bait, swerve or close shave has the word in it" {
   for word in all {
     baits = (word.gentle_baits + word.pressing_baits).map(((setup, reply)) => "{setup} {reply}")
