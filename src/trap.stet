@@ -33,6 +33,48 @@ spec fn times_said(lines: [Text], word: [u8]) -> Int {
   lines.sum(line => times_said_before(line.bytes, word, line.size))
 }
 
+// The trap knows where a word ends by its letters, so it can only break off neatly after one of
+// these.
+pub fn is_plain_word(word: Str) -> Bool {
+  word.size > 0 and word.bytes.all(byte => byte.is_letter())
+}
+
+spec fn all_letters(line: [u8], start: Int, end: Int) -> Bool {
+  0 <= start <= end <= line.size and every i in start..end { line[i].is_letter() }
+}
+
+// The second saying is in `spoken`, which goes on only to finish the word that it's hidden in.
+spec fn stops_at_second_saying(earlier: [Text], spoken: [u8], word: [u8]) -> Bool {
+  any start in 0..spoken.size {
+    is_said_at(spoken, word, start)
+      and times_said(earlier, word) + times_said_before(spoken, word, start) == 1
+      and all_letters(spoken, start, spoken.size)
+  }
+}
+
+// The trap's rule, as a reader can check it from a finished poem. A survivor's has the word at most
+// once. Any other breaks off with a dash at the second saying, and then there's only “Two.”
+pub spec fn is_fair(lines: [Text], word: [u8], fate: Fate) -> Bool {
+  if fate is :escaped { return times_said(lines, word) < 2 }
+
+  fatal = lines.size - 2
+  if fatal < 0 { return false }
+
+  spoken = lines[fatal].size - "—”".size
+  spoken >= 0
+    and stops_at_second_saying(lines[..fatal], lines[fatal].bytes[..spoken], word)
+    and lines[fatal].bytes[spoken..] == "—”".bytes
+    and lines[fatal + 1] == "“Two.”"
+}
+
+// Cutting a line doesn't change the count of the sayings that end before the cut.
+proof fn cut_keeps_count(line: [u8], word: [u8], cut: Int, end: Int) {
+  require 0 <= cut <= line.size, end + word.size <= cut + 1
+  claim times_said_before(line[..cut], word, end) == times_said_before(line, word, end)
+
+  if end > 0 { cut_keeps_count(line, word, cut, end - 1) }
+}
+
 fn hears(line: [u8], word: [u8], start: Size) -> Bool {
   claim result == is_said_at(line, word, start)
 
@@ -67,6 +109,13 @@ fn second_saying(script: [Text], word: [u8]) -> Place? {
 
 // Lets the speaker finish the word that the byte at `start` is in, and no more.
 fn cut_off(line: Str, start: Size) -> Text {
+  claim if start < line.size and line[start].is_letter() {
+    kept = result.size - "—”".size
+    all_letters(line.bytes, start, kept)
+      and (kept == line.size or not line[kept].is_letter())
+      and result.bytes == line.bytes[..kept] + "—”".bytes
+  }
+
   var end = start
   while end < line.size and line[end].is_letter() { end += 1 }
   line.first_bytes(end) + interruption
@@ -86,9 +135,42 @@ pub fn listen(script: [Text], word: Str) -> Outcome {
       and result.lines[fatal + 1] == "“Two.”"
   }
 
+  claim if is_plain_word(word) { is_fair(result.lines, word.bytes, result.fate) }
+
+  // The fatal line is the script's own as far as the dash, which doesn't split a word.
+  claim if is_plain_word(word) and result.fate is :eaten {
+    fatal = result.lines.size - 2
+    kept = result.lines[fatal].size - "—”".size
+    0 <= kept <= script[fatal].size
+      and result.lines[fatal].bytes[..kept] == script[fatal].bytes[..kept]
+      and (kept == script[fatal].size or not script[fatal][kept].is_letter())
+  }
+
   place = second_saying(script, word.bytes) else return Outcome { lines: script, fate: :escaped }
   var lines = copy script[..place.line]
   lines.push(cut_off(script[place.line], place.byte))
   lines.push(last_word)
+  spec fatal = script[place.line].bytes
+  spec kept = lines[place.line].size - "—”".size
+  prove lines[..place.line] == script[..place.line]
+  prove times_said_before(fatal, word.bytes, place.byte + 1)
+    == times_said_before(fatal, word.bytes, place.byte) + 1
+  prove times_said(script[..place.line + 1], word.bytes)
+    == times_said(script[..place.line], word.bytes)
+      + times_said_before(fatal, word.bytes, fatal.size)
+  prove if is_plain_word(word) { all_letters(fatal, place.byte, place.byte + word.size) }
+  prove if is_plain_word(word) {
+    place.byte + word.size <= kept <= fatal.size
+      and lines[place.line].bytes[..kept] == fatal[..kept]
+  }
+
+  prove if is_plain_word(word) {
+    stops_at_second_saying(script[..place.line], fatal[..kept], word.bytes)
+  } by {
+    cut_keeps_count(fatal, word.bytes, kept, place.byte)
+    prove is_said_at(fatal[..kept], word.bytes, place.byte)
+    prove all_letters(fatal[..kept], place.byte, kept)
+  }
+
   Outcome { lines, fate: :eaten }
 }
