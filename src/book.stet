@@ -45,8 +45,20 @@ fn Book.choose_predecessor(edit self) -> Predecessor? {
   Predecessor { guest: entry.guest, fate: entry.fate }
 }
 
+// Below its three lines of heading, the page is a fair poem, by the word and the fate that the
+// register will give for the latest guest.
+pub spec fn Book.shows_latest_visit(self, page: [Text]) -> Bool {
+  @entries.last() is some(entry)
+    and page.size >= 3
+    and trap.is_fair(page[3..], entry.word.bytes, entry.fate)
+}
+
 // Receives the next guest, and returns the poem under its heading.
 pub fn Book.next_page(edit self, chosen_word: Word?) -> List<Text> {
+  claim @entries.size == (old @entries).size + 1
+  claim @shows_latest_visit(result)
+  claim if chosen_word is some(word) { @entries[@entries.size - 1].word == word.name }
+
   guest = @dealer.deal(guests.all)
 
   // A word is dealt even if one was chosen, so that naming a poem's own word doesn't change it.

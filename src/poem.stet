@@ -88,6 +88,15 @@ pub fn compose(
   word: Word,
   asks_after: Predecessor?,
 ) -> trap.Outcome {
+  claim trap.is_fair(result.lines, word.name.bytes, result.fate)
+
+  // A guest who holds out is never cut short.
+  claim if result.fate is :escaped {
+    result.lines.size >= 2
+      and result.lines[result.lines.size - 2] == guest.fill_in(guest.getaway.0)
+      and result.lines[result.lines.size - 1] == guest.fill_in(guest.getaway.1)
+  }
+
   manner = dealer.deal(manners.all)
   var script = Script { guest }
   script.add_lines(guest.arrival)

@@ -2,6 +2,7 @@
 //
 // The metre is four iambs to a line: "Do STAY, it's VER-y NEAR-ly THREE". The tests hold each line
 // to it, and each rhyme, by test/stresses.txt and test/rhymes.txt, so a new word goes there too.
+import ./trap
 
 // A guest's speech is set in from the margin, so that it's clear who is talking.
 pub const guest_indent = "    "
@@ -35,7 +36,7 @@ pub data Word {
   slips: List<Str>,
   // The last line of a goodbye that swerves just in time. It rhymes with "two".
   close_shaves: List<Str>,
-}
+} where trap.is_plain_word(name)
 
 pub Word is Shown {
   fn text(self) -> Text { @name }
