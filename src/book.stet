@@ -22,7 +22,8 @@ type Entry {
 
 pub type Book { dealer: Dealer, entries: List<Entry> = [], generations: Map<Text, Int> = Map() }
 
-pub fn Book.new(seed: Int) -> Book { Book { dealer: Dealer(seed) } }
+// A book uses no ports, so nothing but its seed and the chosen words can change its verse.
+pub fn Book.new(seed: Int) -> Book uses nothing { Book { dealer: Dealer(seed) } }
 
 fn full_name(guest: Guest, generation: Int) -> Text {
   if generation == 1 { guest.name } else { "{guest.name} No. {generation}" }
@@ -54,7 +55,7 @@ pub spec fn Book.shows_latest_visit(self, page: [Text]) -> Bool {
 }
 
 // Receives the next guest, and returns the poem under its heading.
-pub fn Book.next_page(edit self, chosen_word: Word?) -> List<Text> {
+pub fn Book.next_page(edit self, chosen_word: Word?) -> List<Text> uses nothing {
   claim @entries.size == (old @entries).size + 1
   claim @shows_latest_visit(result)
   claim if chosen_word is some(word) { @entries[@entries.size - 1].word == word.name }
@@ -95,7 +96,7 @@ fn Book.tally(self, fate: Fate) -> Str {
   as_the_plant_counts(@entries.count(entry => entry.fate == fate))
 }
 
-pub fn Book.register(self) -> Text {
+pub fn Book.register(self) -> Text uses nothing {
   rows = unicode.format_table(@entries.map(entry => entry.row()), [])
   "THE VISITORS' BOOK\n\n{rows}\nLeft: {@tally(:escaped)}. Stayed: {@tally(:eaten)}."
 }

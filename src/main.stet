@@ -5,28 +5,59 @@
 import io
 import system
 import ./book { Book }
+import ./poem
 import ./request { Refusal, Request }
+import ./verse { Word }
 
 // A seed that we choose is short enough to type again.
 const fresh_seeds = 1_000_000
 
+// Every poem is printed by the one function that's proved to print it as the trap left it.
+claim never uses Book.next_page except [print_visit]
+claim never uses poem.compose except [Book.next_page]
+
 // Prints the seed, so that the user can ask for the same verse again.
 fn open_book(chosen_seed: Int?) -> Book {
+  claim any Book.new(seed) returned _ {
+    io.printed() == "[seed {seed}]\n\n".bytes and (chosen_seed is none or chosen_seed == seed)
+  }
+
   seed = chosen_seed else Random.below(fresh_seeds)
   Console.print("[seed {seed}]\n")
   Book(seed)
 }
 
-fn answer(asked: Request) {
+fn print_visit(edit visitors: Book, word: Word?) uses Console.print {
+  claim any Book.next_page(_, _) returned page {
+    visitors.shows_latest_visit(page) and io.printed() == page.join("\n").bytes + ['\n']
+  }
+
+  Console.print(visitors.next_page(word).join("\n"))
+}
+
+fn answer(asked: Request) uses Console.print, Random {
+  // Besides its poems, an answer has only the seed, and in a book the dividers and the register.
+  claim if asked is :poem(_, _) {
+    print_visit.calls.size == 1 and Console.print.calls.size == 2
+  }
+
+  claim if asked is :book(size, _) {
+    print_visit.calls.size == size and Console.print.calls.size == 2 * size + 2
+  }
+
+  claim before open_book(given) { asked is :poem(_, seed) | :book(_, seed) and given == seed }
+
   match asked {
     :poem(word, seed) => {
       var visitors = open_book(seed)
-      Console.print(visitors.next_page(word).join("\n"))
+      print_visit(edit visitors, word)
     }
     :book(size, seed) => {
       var visitors = open_book(seed)
-      for _ in 0..size {
-        Console.print(visitors.next_page(none).join("\n"))
+      for done in 0..size {
+        invariant print_visit.calls.size == done and Console.print.calls.size == 2 * done + 1
+
+        print_visit(edit visitors, none)
         Console.print("\n                * * *\n")
       }
 
