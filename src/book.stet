@@ -29,15 +29,31 @@ fn full_name(guest: Guest, generation: Int) -> Text {
   if generation == 1 { guest.name } else { "{guest.name} No. {generation}" }
 }
 
-// The second guest always asks after the first, and most of the rest ask too. Nobody is asked after
-// twice.
+// The second guest always asks after the first, and most of the rest ask after one of the last
+// three. Nobody is asked after twice.
 fn Book.choose_predecessor(edit self) -> Predecessor? {
   from self
+  claim if result is none { @entries == old @entries }
+  claim if result is some(asked) {
+    any i in max(@entries.size - 3, 0)..@entries.size {
+      entry = (old @entries)[i]
+      asked.guest == entry.guest
+        and asked.fate == entry.fate
+        and not entry.was_asked_after
+        and @entries == (old @entries).with_item_at(i, Entry { ..entry, was_asked_after: true })
+    }
+  }
+
+  claim if old @entries is [first] and not first.was_asked_after { result is not none }
 
   if @entries.size > 1 and @dealer.roll(1, 4) == 1 { return none }
 
   var candidates = List<Int>()
   for i in max(@entries.size - living_memory, 0)..@entries.size {
+    invariant if @entries.size == 1 and i == 1 and not @entries[0].was_asked_after {
+      candidates.size > 0
+    }
+
     if not @entries[i].was_asked_after { candidates.push(i) }
   }
 
@@ -57,8 +73,20 @@ pub spec fn Book.shows_latest_visit(self, page: [Text]) -> Bool {
 // Receives the next guest, and returns the poem under its heading.
 pub fn Book.next_page(edit self, chosen_word: Word?) -> List<Text> uses nothing {
   claim @entries.size == (old @entries).size + 1
-  claim @shows_latest_visit(result)
+  claim @shows_latest_visit(result) and not @entries[@entries.size - 1].was_asked_after
   claim if chosen_word is some(word) { @entries[@entries.size - 1].word == word.name }
+
+  // The guest asks after whoever was chosen, and nobody's record is rewritten.
+  claim before poem.compose(_, _, _, asks_after) {
+    last Book.choose_predecessor(_) returned chosen and asks_after == chosen
+  }
+
+  claim every i, entry in old @entries {
+    @entries[i].guest == entry.guest
+      and @entries[i].word == entry.word
+      and @entries[i].fate == entry.fate
+      and (@entries[i].was_asked_after or not entry.was_asked_after)
+  }
 
   guest = @dealer.deal(guests.all)
 

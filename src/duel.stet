@@ -59,6 +59,8 @@ fn reply_lines(
 }
 
 fn round(edit dealer: Dealer, word: Word, desperation: Desperation) -> Round {
+  claim result.desperation == desperation
+
   baits = if desperation is :neat { word.gentle_baits } else { word.pressing_baits }
   (setup, lead_in) = dealer.deal(baits)
   swerve = dealer.deal(swerves(word, desperation))
@@ -68,10 +70,20 @@ fn round(edit dealer: Dealer, word: Word, desperation: Desperation) -> Round {
   Round { desperation, lines }
 }
 
+spec fn only_worsens(fought: [Round]) -> Bool {
+  every i in 1..fought.size { Int(fought[i - 1].desperation) <= Int(fought[i].desperation) }
+}
+
 pub fn rounds(edit dealer: Dealer, word: Word) -> List<Round> {
+  claim only_worsens(result)
+
   var fought = List<Round>()
-  for desperation in Desperation.all {
+  for stage, desperation in Desperation.all {
+    invariant only_worsens(fought) and every done in fought { Int(done.desperation) <= stage }
+
     for _ in 0..rounds_spent(edit dealer, desperation) {
+      invariant only_worsens(fought) and every done in fought { Int(done.desperation) <= stage }
+
       fought.push(round(edit dealer, word, desperation))
     }
   }
