@@ -67,14 +67,6 @@ pub spec fn is_fair(lines: [Text], word: [u8], fate: Fate) -> Bool {
     and lines[fatal + 1] == "“Two.”"
 }
 
-// Cutting a line doesn't change the count of the sayings that end before the cut.
-proof fn cut_keeps_count(line: [u8], word: [u8], cut: Int, end: Int) {
-  require 0 <= cut <= line.size, end + word.size <= cut + 1
-  claim times_said_before(line[..cut], word, end) == times_said_before(line, word, end)
-
-  if end > 0 { cut_keeps_count(line, word, cut, end - 1) }
-}
-
 fn hears(line: [u8], word: [u8], start: Size) -> Bool {
   claim result == is_said_at(line, word, start)
 
@@ -150,27 +142,12 @@ pub fn listen(script: [Text], word: Str) -> Outcome {
   var lines = copy script[..place.line]
   lines.push(cut_off(script[place.line], place.byte))
   lines.push(last_word)
+
+  // Without this step, the search for a proof takes most of a minute.
   spec fatal = script[place.line].bytes
-  spec kept = lines[place.line].size - "—”".size
-  prove lines[..place.line] == script[..place.line]
-  prove times_said_before(fatal, word.bytes, place.byte + 1)
-    == times_said_before(fatal, word.bytes, place.byte) + 1
   prove times_said(script[..place.line + 1], word.bytes)
     == times_said(script[..place.line], word.bytes)
       + times_said_before(fatal, word.bytes, fatal.size)
-  prove if is_plain_word(word) { all_letters(fatal, place.byte, place.byte + word.size) }
-  prove if is_plain_word(word) {
-    place.byte + word.size <= kept <= fatal.size
-      and lines[place.line].bytes[..kept] == fatal[..kept]
-  }
-
-  prove if is_plain_word(word) {
-    stops_at_second_saying(script[..place.line], fatal[..kept], word.bytes)
-  } by {
-    cut_keeps_count(fatal, word.bytes, kept, place.byte)
-    prove is_said_at(fatal[..kept], word.bytes, place.byte)
-    prove all_letters(fatal[..kept], place.byte, kept)
-  }
 
   Outcome { lines, fate: :eaten }
 }
