@@ -21,3 +21,11 @@ test "a farewell is answered by “Two”, or by any close shave" {
     }
   }
 }
+
+test "a line that suits anyone takes the guest's name and pronouns" {
+  line = "$Name? $He said $he had $his hat with $him."
+  expect Guest { ..all[0], name: "Al", pronouns: :he }.fill_in(line)
+    == "Al? He said he had his hat with him."
+  expect Guest { ..all[0], name: "Jo", pronouns: :she }.fill_in(line)
+    == "Jo? She said she had her hat with her."
+}

@@ -36,14 +36,17 @@ pub fn expect_fair_poem(lines: [Text], word: Str) -> Bool {
   expect printed[first + 2].ends_with("murmured, “One.”")
   expect printed.count(line => line.contains("“One.”")) == 1
 
+  // The guest who arrived then sees the danger.
   text = printed.join("\n")
+  guest =
+    guests.all.first_where(guest => text.contains(guest.arrival[0])) else panic("nobody arrived")
+  expect narration.alarms.any(alarm => guest.fill_in(alarm.1) == printed[first + 4])
+
   has_lost_count = text.contains("lost my count") or text.contains("lost its count")
   if sayings.size == 1 {
     expect has_lost_count and not text.contains("Two")
 
-    // The plant loses count, and then the guest who arrived gets away.
-    guest =
-      guests.all.first_where(guest => text.contains(guest.arrival[0])) else panic("nobody arrived")
+    // The plant loses count, and then the guest gets away.
     expect lines.last_items(2) == [guest.getaway.0, guest.getaway.1]
     expect lines.last_items(6).any(line => line.contains("count"))
     return false
