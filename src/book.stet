@@ -76,6 +76,21 @@ pub fn Book.next_page(edit self, chosen_word: Word?) -> List<Text> uses nothing 
   claim @shows_latest_visit(result) and not @entries[@entries.size - 1].was_asked_after
   claim if chosen_word is some(word) { @entries[@entries.size - 1].word == word.name }
 
+  // The page has the whole poem, about the guest who goes in the register, and anyone whom it asks
+  // after is newly marked there.
+  claim any poem.compose(_, guest, _, asks_after) returned outcome {
+    latest = @entries.size - 1
+    result[3..] == outcome.lines
+      and @entries[latest].guest == guest
+      and if asks_after is some(asked) {
+        any i in max(latest - 3, 0)..latest {
+          @entries[i].guest == asked.guest
+            and @entries[i].was_asked_after
+            and not (old @entries)[i].was_asked_after
+        }
+      }
+  }
+
   // The guest asks after whoever was chosen, and nobody's record is rewritten.
   claim before poem.compose(_, _, _, asks_after) {
     last Book.choose_predecessor(_) returned chosen and asks_after == chosen
