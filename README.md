@@ -27,22 +27,43 @@ Build it with `stet build -o tmp/flytrap`. Then:
 Each poem or book begins with its seed. Add that to the same request to see it again.
 
 ## What's proved, and what's tested
-**Proved,** for any script and any word (src/trap.stet): the guest is eaten exactly when the word is
-spelled out twice or more, in any capitals and even inside longer words. Then the line with the second
-saying is followed by “Two.” and nothing else, and the lines before it are intact. Otherwise the
-script is left whole.
+**Proved,** for every seed and whatever the verse says, of calls that return:
+- **The trap** (src/trap.stet). The guest is eaten exactly when the script spells the word out twice
+  or more, in any capitals and even inside longer words. Then the lines before the second saying are
+  intact, its own line breaks off with a dash at the end of the word that it's in, and only “Two.”
+  follows. Otherwise the script is left whole.
+- **The poem** (src/poem.stet). An eaten guest's poem ends in just that way. A survivor's has the
+  word at most once, and runs on to the guest's getaway.
+- **The page** (src/book.stet, src/main.stet). Each poem is printed whole under its heading, and is
+  fair by the word and the fate that the book records. A request prints as many poems as it asked
+  for. The trap doesn't hear the heading, so it's only tested that the word isn't there.
+- **Who is asked after** (src/book.stet). It's one of the last three guests, and never the same one
+  twice. The second guest asks after the first. The poem is given that guest's recorded fate, but
+  the words that it then chooses are only tested.
+- **The duel** (src/duel.stet). Its rounds never go back to a calmer stage. That each prints a
+  swerve from its own stage is only tested.
+- **The seed** that's printed is the one that's used, and is yours if you gave one. The compiler
+  checks that the verse can't depend on the clock, fresh random numbers or anything else outside.
+
+**Checked when a word is defined:** it's made of letters alone. The proof of where a line breaks off
+relies on that.
 
 **Only tested:**
-- Where in its line the guest is cut off, and that what's printed is what the trap left.
-- Rhyme and metre. Every setup, and every other line that's meant to, is checked in each pairing that
-  it can appear in. The judge is three hand-written lists in test/, of stresses, weak words and
+- Rhyme and metre. Every setup, and every other line that's meant to, is checked in each pairing
+  that it can appear in. The judge is three hand-written lists in test/, of stresses, weak words and
   rhymes, so it's as good as they are. It lets a weak word such as "of" take a beat, but not twice
-  running, not between two stresses, and only once in a setup.
-- That only the guest says the word, that “One.” follows, that the swerves get worse, and that a
-  survivor leaves after the plant has lost count.
-- That guests ask after the right people and get a fitting answer, and that a seed repeats.
+  running, not between two stresses, and only once in a setup. It can't judge sense or emphasis.
+- That the word is said at all, that only the guest says it, that “One.” follows, that a survivor
+  leaves after the plant has lost count, and that no poem repeats a line.
+- That the question about an earlier guest, and the plant's answer, fit what became of them.
+- That about half of the guests are eaten, and that most later ones ask after someone. Both are
+  counted over 400 books.
+- That names and words don't come round early, and what the headings and the register say.
+- Reading a request, passing on its word, and refusing a bad one.
 
 ## Adding verse
 The words are in src/words/, and src/verse.stet says what each needs. The rest of the verse is in
 src/guests.stet, src/manners.stet and src/narration.stet. The tests name any line that doesn't scan,
-doesn't rhyme or has a forbidden word hidden in it, and any word that the lists lack.
+doesn't rhyme or has a forbidden word hidden in it, and any word that the lists lack. A new question
+about a survivor, or a new sulk, also needs a telling phrase in src/narration.tests or
+src/manners.tests.
