@@ -42,8 +42,9 @@ Each poem or book begins with its seed. Add that to the same request to see it a
   the words that it then chooses are only tested.
 - **The duel** (src/duel.stet). Its rounds never go back to a calmer stage. That each prints a
   swerve from its own stage is only tested.
-- **The seed** that's printed is the one that's used, and is yours if you gave one. The compiler
-  checks that the verse can't depend on the clock, fresh random numbers or anything else outside.
+- **The seed** that's printed is the one that the book is opened with, and is yours if you gave one.
+  The compiler checks that the verse can't depend on the clock, fresh random numbers or anything
+  else outside.
 
 **Checked when a word is defined:** it's made of letters alone. The proof of where a line breaks off
 relies on that.

@@ -18,8 +18,10 @@ claim never uses poem.compose except [Book.next_page]
 
 // Prints the seed, so that the user can ask for the same verse again.
 fn open_book(chosen_seed: Int?) -> Book {
-  claim any Book.new(seed) returned _ {
-    io.printed() == "[seed {seed}]\n\n".bytes and (chosen_seed is none or chosen_seed == seed)
+  claim any Book.new(seed) returned opened {
+    identical(result, opened)
+      and io.printed() == "[seed {seed}]\n\n".bytes
+      and (chosen_seed is none or chosen_seed == seed)
   }
 
   seed = chosen_seed else Random.below(fresh_seeds)
