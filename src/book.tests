@@ -110,3 +110,12 @@ test "about half of the guests are eaten, and most later ones ask after one of t
   expect 2 * later.size / 3 <= distances.size < later.size
   expect Set.of(distances) == Set.of([1, 2, 3])
 }
+
+test "a question about a relative isn't taken for one about the first of that name" {
+  var book = Book(10)
+  pages = List.filled_by(14, _ => book.next_page(none).join("\n"))
+  expect pages[3].starts_with("NANNY BUMBLE\n") and pages[3].ends_with("“Two.”")
+  expect pages[12].starts_with("NANNY BUMBLE NO. 2\n") and not pages[12].ends_with("“Two.”")
+  expect pages[13].contains("Did Nanny Bumble lunch with you?")
+  expect pages[13].contains("not the first to bear the name")
+}
