@@ -18,6 +18,16 @@ fn word_on(page: [Text]) -> Text {
   last.trim_suffix(".”").lower_ascii()
 }
 
+// A name means the guest whom the headings and the register call by just that name, unless the poem
+// says that it's the latest of their relatives.
+fn find_visit_meant(visits: [Visit], name: Str, text: Str) -> Int? {
+  if text.contains("not the first to bear the name") {
+    visits.find_last_where(visit => visit.name == name and visit.full_name != name)
+  } else {
+    visits.find_where(visit => visit.full_name == name)
+  }
+}
+
 // Expects every rule that holds of each book, and returns the visits for any that only hold of
 // most.
 fn read_book(seed: Int, size: Int) -> List<Visit> {
@@ -41,12 +51,12 @@ fn read_book(seed: Int, size: Int) -> List<Visit> {
     var looks_back: Int? = none
     for other in named {
       expect other.name != guest.name
-      latest = visits.find_last_where(visit => visit.name == other.name)
+      meant = find_visit_meant(visits, other.name, text)
         else panic("asked after someone who hasn't called")
-      looks_back = visits.size - latest
-      expect visits.size - latest <= 3
+      looks_back = visits.size - meant
+      expect visits.size - meant <= 3
 
-      edit earlier = visits[latest]
+      edit earlier = visits[meant]
       expect text.contains(other.remains.0) == earlier.was_eaten and not earlier.was_asked_after
       expect_fitting_enquiry(page, other, earlier.was_eaten)
       earlier.was_asked_after = true
@@ -84,7 +94,8 @@ fn read_book(seed: Int, size: Int) -> List<Visit> {
   visits
 }
 
-type BookSize = Int where 1 <= it <= 14
+// Long enough for a name to come round twice.
+type BookSize = Int where 1 <= it <= 30
 
 test "guests ask after those who came before, and the register agrees with the poems" (
   seed: Int,
