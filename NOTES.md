@@ -27,7 +27,8 @@
   worsen, and at the very worst the rhyme, on purpose.
 - About half of the guests are eaten.
 - No guest comes twice in a book's first twelve poems, and no word in its first ten. After that a
-  name returns on a relative, as "Mister Bagshaw No. 2".
+  name returns on a relative, as "Mister Bagshaw No. 2". A question about a relative has only the
+  name, and the narrator adds that it's the latest who is meant.
 - A book's second guest always asks after the first. Most later ones ask after one of the last three,
   and nobody is asked after twice.
 - A book ends with a register of its guests. The plant does the totals, so above two they're "plenty".

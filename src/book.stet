@@ -8,7 +8,7 @@ import ./verse { Word }
 import ./words
 
 // A guest only asks after one of this many before. The dealer doesn't bring a name back so soon, so
-// there's never any doubt about who is meant.
+// whoever is meant is the latest to bear it.
 const living_memory = 3
 
 type Entry {
@@ -38,6 +38,7 @@ fn Book.choose_predecessor(edit self) -> Predecessor? {
     any i in max(@entries.size - 3, 0)..@entries.size {
       entry = (old @entries)[i]
       asked.guest == entry.guest
+        and asked.is_relative == (entry.generation != 1)
         and asked.fate == entry.fate
         and not entry.was_asked_after
         and @entries == (old @entries).with_item_at(i, Entry { ..entry, was_asked_after: true })
@@ -59,7 +60,7 @@ fn Book.choose_predecessor(edit self) -> Predecessor? {
 
   edit entry = @entries[try @dealer.pick(candidates)]
   entry.was_asked_after = true
-  Predecessor { guest: entry.guest, fate: entry.fate }
+  Predecessor { guest: entry.guest, is_relative: entry.generation != 1, fate: entry.fate }
 }
 
 // Below its three lines of heading, the page is a fair poem, by the word and the fate that the

@@ -58,7 +58,7 @@ fn read_book(seed: Int, size: Int) -> List<Visit> {
 
       edit earlier = visits[meant]
       expect text.contains(other.remains.0) == earlier.was_eaten and not earlier.was_asked_after
-      expect_fitting_enquiry(page, other, earlier.was_eaten)
+      expect_fitting_enquiry(page, other, earlier.full_name != other.name, earlier.was_eaten)
       earlier.was_asked_after = true
     }
 

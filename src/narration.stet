@@ -28,3 +28,7 @@ pub const enquiries_after_shaken: List<Couplet> = [
   ("Poor $Name came home numb.", "And now $he's only saying ‘um.’"),
   ("Has $Name called? You see,", "$he ran a mile to dodge a pea."),
 ]
+
+// A question has no room in its metre for "No. 2", so the narrator says who is meant.
+pub const which_relative: Couplet =
+  ("(That's not the first to bear the name,", "but just the latest one who came.)")

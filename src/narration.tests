@@ -3,6 +3,7 @@ import ./stanzas { expect_sound }
 
 test "the narration scans, rhymes and is harmless" {
   for couplet in alarms + enquiries_after_missing + enquiries_after_shaken { expect_sound(couplet) }
+  expect_sound(which_relative)
 }
 
 // The other tests trust each list to hold the right sort of question, so this one reads them.

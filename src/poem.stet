@@ -10,8 +10,8 @@ import ./verse { Couplet, Word }
 // What the guest does when the duel is over. Only the trap can say what comes of it.
 type Ending = keep_guard | nearly_slip | slip
 
-// Someone who called before, and whom a guest asks after.
-pub data Predecessor { guest: Guest, fate: trap.Fate }
+// Someone who called before, and whom a guest asks after. A relative wasn't the first of that name.
+pub data Predecessor { guest: Guest, is_relative: Bool, fate: trap.Fate }
 
 // A script that's being written, with a blank line between its stanzas. "$he" in a line is `guest`.
 type Script { guest: Guest, lines: List<Text> = [] }
@@ -40,6 +40,7 @@ fn Script.add_enquiry(edit self, edit dealer: Dealer, manner: Manner, earlier: P
 
   var stanza = Script { guest: earlier.guest }
   stanza.add_speech([dealer.deal(questions)])
+  if earlier.is_relative { stanza.add(narration.which_relative) }
   stanza.add(dealer.deal(answers))
   if earlier.fate is :eaten {
     (sighting, excuse) = earlier.guest.remains

@@ -29,14 +29,16 @@ test "with any word, some guests slip, some nearly do, and some never drop their
 }
 
 test "a guest asks after a predecessor by name, and question and answer both fit their fate" {
+  is_relative = each(false, true)
   var dealer = Dealer(1)
   for earlier in guests.all {
     for fate in trap.Fate.all {
       word = dealer.deal(words.all)
       guest = dealer.deal(guests.all.filter(other => other.name != earlier.name))
-      lines = compose(edit dealer, guest, word, Predecessor { guest: earlier, fate }).lines
+      asks_after = Predecessor { guest: earlier, is_relative, fate }
+      lines = compose(edit dealer, guest, word, asks_after).lines
       _ = expect_fair_poem(lines, word.name)
-      expect_fitting_enquiry(lines, earlier, fate is :eaten)
+      expect_fitting_enquiry(lines, earlier, is_relative, fate is :eaten)
       expect lines.any(line => line.contains(earlier.remains.0)) == (fate is :eaten)
     }
   }

@@ -63,12 +63,16 @@ pub fn expect_fair_poem(lines: [Text], word: Str) -> Bool {
 
 // The whole stanza that asks after `earlier` fits their fate: the question, the answer and the
 // rest.
-pub fn expect_fitting_enquiry(lines: [Text], earlier: Guest, was_eaten: Bool) {
+pub fn expect_fitting_enquiry(lines: [Text], earlier: Guest, is_relative: Bool, was_eaten: Bool) {
   naming = lines
     .split_where(line => line == "")
     .filter(stanza => stanza.any(line => line.contains(earlier.name)))
   expect naming.size == 1
-  stanza = naming[0]
+  var stanza = copy naming[0]
+  if is_relative {
+    expect stanza[2..4] == [narration.which_relative.0, narration.which_relative.1]
+    stanza.remove_range(2, 4)
+  }
 
   questions = if was_eaten {
     narration.enquiries_after_missing

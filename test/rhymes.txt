@@ -54,7 +54,7 @@ lamp damp
 distress dress
 church lurch
 leg egg
-came acclaim shame game
+came acclaim shame game name
 roof proof
 eight late gate plate fate
 live give

@@ -6,7 +6,7 @@ AIR-borne a-JAR a-LERT AL-i-bi AL-ice a-LIKE all AL-most AL-so AL-ways am a-MONG
 an and a-NOTH-er AN-swer ant an-TIQUE AN-y AN-y-bod-y AN-y-where ap-PEAL AP-pe-tite AP-ple AP-ples
 are ark a-ROUND ar-RIVED as ask asked a-SLEEP at ate aunt AUNT-ie AUNT-ie's AU-to-crat a-WAY
 BA-ba's BA-by back BACK-wards BAD-ly bag bags BAG-shaw bake BALL-point bal-ly-HOO bam-BOO bank
-BAN-ner bar based BASK-ing bat ba-ZAAR be bear's beat beats be-COME bed be-DAZ-zled BED-lam
+BAN-ner bar based BASK-ing bat ba-ZAAR be bear bear's beat beats be-COME bed be-DAZ-zled BED-lam
 be-DRAG-gled been BEE-tle be-FORE be-GINS be-GUN be-HIND BE-ing be-LIEVE be-LIEVED ben be-NEATH
 BENT-ley BER-ries BER-ry be-SIDE best BET-ter be-TWEEN be-YOND big BIG-gest BI-jou BI-ro bit bite BIT-ing
 black BLACK-birds blame blast bled bless blew BLINK-ing BLIS-ter blocked blood blots BLOT-ter blow
@@ -51,7 +51,7 @@ in-SUR-ance IN-to IN-ward is it it's its
 jack jam ja-MAI-ca jam-bo-REE jane jars jaw jaws join JO-nah jove juice just
 ka-ZOO keep KEEP-er's keeps KEL-ly ken kept KET-tle's key KID-ney kill kind KIND-ly knack knee knees
 knew KNOCK-ing knocks know known
-LA-dy LA-dy-bird lamb lamp LAND-ed LAND-ing lane LARG-ish las-SO last latch late LA-ter laughed leaf
+LA-dy LA-dy-bird lamb lamp LAND-ed LAND-ing lane LARG-ish las-SO last latch late LA-ter LA-test laughed leaf
 LEAK-ing LEAK-y leaned leaves left leg LEG-ged legs len let let's licked LID-ded lie life lift light
 like line lined lips LIQ-uid LIST-ed lit LIT-tle live lived lives LIV-ing LO-cal lock long longed
 LONG-ing LONG-shanks look looked looks lord lord's LOS-ing lost lot lots loud love loved LOVE-ly low
@@ -62,7 +62,7 @@ mid MID-dle might MIGHT-i-er MIGHT-y mile milk mimes mince MINCE-meat mind MIND-
 MISS-ing MIS-ter mis-TOOK mite mixed moan moaned mob MON-sters moon moons more MORN-ing mos-QUI-to
 most MOST-ly moth MOTH-er's MO-tion's MO-tor mouth MOV-ie MOW-bray MR-s much mum MUR-dered MUR-mured
 must MUST-n't my
-named NAN-ny NAP-kin NAS-ty NA-vy near NEAR-ly neat NEAT-ly neck need NEE-dle NEIGH-bour's NEV-er
+name named NAN-ny NAP-kin NAS-ty NA-vy near NEAR-ly neat NEAT-ly neck need NEE-dle NEIGH-bour's NEV-er
 next nib nice NICE-ly nigh night nights nil nine NINE-ty nip no NO-ble none noon NORTH-ward not note
 NOTE-book NOT-ed NOTH-ing nought now NO-where numb NUM-ber NUM-bers nun
 oc-CA-sioned OC-cu OC-cu-pied of off oh old OLD-est on once one ON-ly ooh or OR-chard OR-di-nar-y
