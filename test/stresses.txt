@@ -15,14 +15,14 @@ BOUND-er bour-geoi-SIE bowed brain brat bread brew BRIEF-case BRIEF-ly bri-GADE 
 BROL-ly broom brought brown bruised brush build BUILD-ing built bulb bum BUM-ble BUM-ble-bee bun
 burnt burst bus BUSI-ness but BUT-tered by
 CAD-dy CAL-cu-lat-ing call called CALL-er came cam-PAIGN can can't CAN-dle's cane ca-NOE CAN-on car
-card CAR-pet case cat ca-TAS-tro-phe catch cats CAUL-dron cause CAV-i-ar ceased cha-BLIS chain chair
+card CAR-pet case cat ca-TAS-tro-phe catch cats CAUL-dron cause CAV-i-ar ceased CHAB-lis chain chair
 chalk chalked cham-PAGNE CHAP-el CHARM-ing chat CHAUF-feur cheap check checked cheers CHESH-ire
 chests CHIL-dren chin CHI-na choo chow CHRIST-mas CHUFF-er chum church ci-GAR claims clam clause
 cleared CLEV-er clock close CLOS-ing cloud clouds clown clue cold come comes COM-fy COM-mon
 com-PLAIN COM-rade con-FESSED con-FOUND-ed cost could COULD-n't count COUNT-ed course cram CRAN-ny
 cra-VAT CRAY-on cream cream's cress crew CRICK-et cried cross crossed CRUM-pet CRUST-ed cry cue cup
 CUS-tard
-DAD-dy DAI-ly damp DAM-son dark DARK-ness dash day days de dead deal DEAL-er dear de-BRIS DE-cent
+DAD-dy DAI-ly damp DAM-son dark DARK-ness dash day days de dead deal DEAL-er dear DEB-ris DE-cent
 deep de-GREE DEL-hi de-LIGHT den DEN-tal de-PENDS de-SERT des-SERT did DID-n't DIF-fered di-GEST-ing
 DIG-ni-fied dim DIM-mock dine dis-ap-PEAR dis-ap-POINT-ing dis-CUSS dis-DAIN dis-GUST dis-LIKE
 dis-TRACT-ed dis-TRAUGHT dis-TRESS dis-TRESSED DIV-ing do DOC-tor dodge dodged does dogs don don't
