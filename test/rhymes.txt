@@ -1,6 +1,6 @@
 # Each row is one rhyme, in a southern English accent. Words that are joined by a slash begin their
 # last syllable alike, as "see" and "sea" do, so they don't count as rhyming with each other.
-tea three be me tree knee key free he fee dundee see/sea debris chablis potpourri pedigree/degree bourgeoisie/chimpanzee v gp/pea
+tea three be me tree knee key free he fee dundee see/sea glee brie potpourri pedigree/degree bourgeoisie/chimpanzee v gp/pea
 two brew crew blue do adieu/overdue withdrew you knew/canoe choo goo stew ooh mew pursue/lasso yahoo/ballyhoo phew shoe kazoo/zoo bamboo through review/view pew cue/queue clue
 pride inside/side cried wide
 nine dine line

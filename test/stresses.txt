@@ -11,18 +11,18 @@ be-DRAG-gled been BEE-tle be-FORE be-GINS be-GUN be-HIND BE-ing be-LIEVE be-LIEV
 BENT-ley BER-ries BER-ry be-SIDE best BET-ter be-TWEEN be-YOND big BIG-gest BI-jou BI-ro bit bite BIT-ing
 black BLACK-birds blame blast bled bless blew BLINK-ing BLIS-ter blocked blood blots BLOT-ter blow
 blue BLUE-bot-tle board boil book boomed boot boots born BOS-ton both BOT-tle BOT-tled bound
-BOUND-er bour-geoi-SIE bowed brain brat bread brew BRIEF-case BRIEF-ly bri-GADE bright BRIT-ish
+BOUND-er bour-geoi-SIE bowed brain brat bread brew brie BRIEF-case BRIEF-ly bri-GADE bright BRIT-ish
 BROL-ly broom brought brown bruised brush build BUILD-ing built bulb bum BUM-ble BUM-ble-bee bun
 burnt burst bus BUSI-ness but BUT-tered by
 CAD-dy CAL-cu-lat-ing call called CALL-er came cam-PAIGN can can't CAN-dle's cane ca-NOE CAN-on car
-card CAR-pet case cat ca-TAS-tro-phe catch cats CAUL-dron cause CAV-i-ar ceased CHAB-lis chain chair
+card CAR-pet case cat ca-TAS-tro-phe catch cats CAUL-dron cause CAV-i-ar ceased chain chair
 chalk chalked cham-PAGNE CHAP-el CHARM-ing chat CHAUF-feur cheap check checked cheers CHESH-ire
 chests CHIL-dren chin CHI-na choo chow CHRIST-mas CHUFF-er chum church ci-GAR claims clam clause
 cleared CLEV-er clock close CLOS-ing cloud clouds clown clue cold come comes COM-fy COM-mon
 com-PLAIN COM-rade con-FESSED con-FOUND-ed cost could COULD-n't count COUNT-ed course cram CRAN-ny
 cra-VAT CRAY-on cream cream's cress crew CRICK-et cried cross crossed CRUM-pet CRUST-ed cry cue cup
 CUS-tard
-DAD-dy DAI-ly damp DAM-son dark DARK-ness dash day days de dead deal DEAL-er dear DEB-ris DE-cent
+DAD-dy DAI-ly damp DAM-son dark DARK-ness dash day days de dead deal DEAL-er dear DE-cent
 deep de-GREE DEL-hi de-LIGHT den DEN-tal de-PENDS de-SERT des-SERT did DID-n't DIF-fered di-GEST-ing
 DIG-ni-fied dim DIM-mock dine dis-ap-PEAR dis-ap-POINT-ing dis-CUSS dis-DAIN dis-GUST dis-LIKE
 dis-TRACT-ed dis-TRAUGHT dis-TRESS dis-TRESSED DIV-ing do DOC-tor dodge dodged does dogs don don't
@@ -38,11 +38,11 @@ FILL-ings fills find fine fire first five flan FLAP-ping flask flat flaw flea's 
 floss flow FLOW-er fly FLY-trap foe folk food FOOT-prints for force ford FORE-cast for-GIVE for-GOT
 FOR-ty fought found FOUN-tain four free friend friends fright from front fruit fry full fun fur fuss
 game GAR-age GAR-den gate gave gene GEN-e-sis GEN-tle GENT-ly get GET-ting GIN-ger give gives
-GLASS-es glen GLOW-ing glum gnat gnawed go goes GO-ing GOLD-ie gone goo good good-BYE goose GOS-sip
+GLASS-es glee glen GLOW-ing glum gnat gnawed go goes GO-ing GOLD-ie gone goo good good-BYE goose GOS-sip
 got gram grand grave GRA-vy great green greet grew grey grief griefs grinned grog ground grow
 GROW-ing grown GRUM-ble guest gui-TAR gum gummed gun GUR-gles gwen
 ha HAB-i-tat had hair hairs half half-WAY HALT-ed ham HARD-ly has hat hate have HAVE-n't he he'd
-he's head hear heard heaved HEAV-en's hedge height HEL-met help hen her here here's her-SELF
+he's head hear heard heaved HEAV-en's height HEL-met help hen her here here's her-SELF
 HIC-cups HID-ing high HIGH-er hill him hip his hit hitch hive ho hold hole HOL-low HOL-low-ness home
 HONK-ing hopes HOP-ing horn HOR-ner HORSE-less hot hour house how hum HUM-ble hunch HUN-dred HUN-gry
 hurt
@@ -52,7 +52,7 @@ jack jam ja-MAI-ca jam-bo-REE jane jars jaw jaws join JO-nah jove juice just
 ka-ZOO keep KEEP-er's keeps KEL-ly ken kept KET-tle's key KID-ney kill kind KIND-ly knack knee knees
 knew KNOCK-ing knocks know known
 LA-dy LA-dy-bird lamb lamp LAND-ed LAND-ing lane LARG-ish las-SO last latch late LA-ter LA-test laughed leaf
-LEAK-ing LEAK-y leaned leaves left leg LEG-ged legs len let let's licked LID-ded lie life lift light
+LEAF-y LEAK-ing LEAK-y leaned leaves left leg LEG-ged legs len let let's licked LID-ded lie life lift light
 like line lined lips LIQ-uid LIST-ed lit LIT-tle live lived lives LIV-ing LO-cal lock long longed
 LONG-ing LONG-shanks look looked looks lord lord's LOS-ing lost lot lots loud love loved LOVE-ly low
 lunch lurch lurk LY-ing
@@ -89,7 +89,7 @@ sloe slum small smeared smile smiled sneeze sneezed snug so soaked SO-fa soft so
 SOME-how SOME-one's SOME-thing sort sound spa spain spam spare speak speech speed spell spend spied
 spike SPILL-ing SPLEN-did spoon spot spots sprang spread sprite squashed squid STAG-es stake stalk
 stand star start START-ed starts STATE-ment stay stayed STAY-ing steak steal steam stem stepped stew
-stewed stick STICK-y still stood stop stopped straight strike stripes stroke stuck STUD-y sty style
+stick STICK-y still stood stop stopped straight strike stripes stroke stuck STUD-y sty style
 SUBT-ly sub-TRACT-ed such SUD-den SUG-ar SUG-ared suit sum sums sun SUN-day su-PERB sup-PLY
 sup-PORT-ing sus-PENSE sus-PI-cious swabs SWAL-low swam sway swear sweet SWEET-ly swing switch sword swore
 sworn swum

@@ -20,7 +20,7 @@ pub const word = Word {
     ("I'll read your leaves. There is no fee.", "But first I'd have to drink the"),
     ("What's sipped from Delhi to Dundee?", "With milk and sugar? Must be"),
   ],
-  neat_swerves: ["warm brown sea", "stewed debris", "hedge Chablis", "potpourri"],
+  neat_swerves: ["warm brown sea", "leafy glee", "liquid Brie", "potpourri"],
   wordy_swerves: [
     "water with a pedigree",
     "gravy for the bourgeoisie",
