@@ -17,3 +17,12 @@ test "a book has any number of guests from 1 up" {
   expect parse("book 1 seed 2") is :book(1, some(2))
   expect parse("book {each("0", "-1", "tea", "9223372036854775808")}") fails :bad_size(_)
 }
+
+test "a seed that's too large isn't told that it doesn't fit in 64 bits, when it does" {
+  _ = parse("poem seed 10000000000000000000") catch refusal {
+    expect not refusal.text().contains("fits in 64 bits")
+    return
+  }
+
+  panic("the seed was accepted")
+}
