@@ -26,3 +26,19 @@ test "a seed that's too large isn't told that it doesn't fit in 64 bits, when it
 
   panic("the seed was accepted")
 }
+
+// The numbers in a refusal, apart from the one that it quotes.
+fn limits_in(refusal: Refusal) -> List<Int> {
+  refusal.text().split_in(ascii_set(" ,")).filter_map(word => word.to_int())
+}
+
+test "a number is taken just when it's within the limits that a refusal gives" (offset: i32) {
+  request = each("poem seed", "book")
+  number = each<i128>(0, Int.min_value(), Int.max_value(), u64.max_value()) + offset
+
+  var limits = List<Int>(), is_taken = true
+  _ = parse("{request} x") catch refusal { limits = limits_in(refusal) }
+  _ = parse("{request} {number}") catch _ { is_taken = false }
+  expect limits.size == 2
+  expect is_taken == (limits[0] <= number <= limits[1])
+}
