@@ -15,11 +15,13 @@ pub Refusal is Shown {
     match self {
       :unknown_request(line) => "I don't know how to “{line}”. Try “help”."
       :unknown_word(word) => "I have no rhymes for “{word}”. Try {word_list()}."
-      :bad_size(size) => "A book needs a number of guests, from 1 up, and “{size}” won't do."
-      :bad_seed(seed) => "A seed is a whole number that fits in 64 bits, and “{seed}” isn't."
+      :bad_size(size) => "A book has {up_from(1)} guests, and “{size}” won't do."
+      :bad_seed(seed) => "A seed is a whole number {up_from(Int.min_value())}, and “{seed}” isn't."
     }
   }
 }
+
+fn up_from(least: Int) -> Text { "from {least} to {Int.max_value()}" }
 
 fn word_list() -> Text { words.all.map(word => word.name).join(", ") }
 
