@@ -92,6 +92,11 @@ pub fn Book.next_page(edit self, chosen_word: Word?) -> List<Text> uses nothing 
       }
   }
 
+  // The second guest's poem is always given someone to ask after.
+  claim before poem.compose(_, _, _, asks_after) {
+    if old @entries is [first] and not first.was_asked_after { asks_after is not none }
+  }
+
   // The guest asks after whoever was chosen, and nobody's record is rewritten.
   claim before poem.compose(_, _, _, asks_after) {
     last Book.choose_predecessor(_) returned chosen and asks_after == chosen
