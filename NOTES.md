@@ -4,9 +4,18 @@
 - **Is a word "hidden inside a longer one" by its spelling or by its sound?** Here it's by spelling,
   in any mix of capitals, and never across a space. So "tea" is in "steal" and in "instead", but not
   in "pretty" or in "quite a". Most of the slips that guests make match by sound as well, but a few,
-  such as "BEDazzled", only match by spelling.
+  such as "BEDazzled", only match by spelling. Going by sound would mean rewording other lines too:
+  “You can't have walked” has the sound of "car" (`poem car seed 2`), and "teeth" that of "tea"
+  (`poem tea seed 1`).
 - **Does it count if the plant or the narrator says the word?** Here it does: the trap hears every
   line of the poem. The verse is written so that only the guest ever says it.
+- **May a setup rely on one of two ways to say a word?** Here it may. “Those clouds are building up
+  again” sets up "rain", though many say "agen", and “The princess bruised and bled” needs
+  "PRINcess". The alternative is to reword both.
+- **May the mayfly be asked after like any other survivor?** Here she is. Her getaway says that she
+  “lived till almost ten to nine”, and yet the next guest may report that she “only mimes”
+  (`book 2 seed 88`), which only fits if it's the same day. The alternative is to give her questions
+  of her own.
 
 ## Rules that must always hold
 1. The trap shuts when the word is said a second time, even inside a longer word, and at no other
@@ -35,3 +44,5 @@
 - A seed gives the same verse only until the verse itself is edited.
 - A request that's refused gets one line on standard error. On the command line the exit code is then
   2. On standard input the program goes on to the next line, and still exits with 0.
+- If the output can't be written, as on a full disk, the program only says so when it has finished,
+  and exits with 101.

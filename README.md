@@ -38,10 +38,10 @@ Each poem or book begins with its seed. Add that to the same request to see it a
   fair by the word and the fate that the book records. A request prints as many poems as it asked
   for. The trap doesn't hear the heading, so it's only tested that the word isn't there.
 - **Who is asked after** (src/book.stet). It's one of the last three guests, and never the same one
-  twice. The second guest asks after the first. The poem is given that guest's recorded fate, but
-  the words that it then chooses are only tested.
-- **The duel** (src/duel.stet). Its rounds never go back to a calmer stage. That each prints a
-  swerve from its own stage is only tested.
+  twice. For the second guest it's the first. The poem is given that guest and their recorded fate.
+  That it then asks, and in fitting words, is only tested.
+- **The duel** (src/duel.stet). Its rounds are made in order, and never go back to a calmer stage.
+  That the poem has them all in that order, each with a swerve from its own stage, is only tested.
 - **The seed** that's printed is the one that the book is opened with, and is yours if you gave one.
   The compiler checks that the verse can't depend on the clock, fresh random numbers or anything
   else outside.
@@ -56,7 +56,8 @@ relies on that.
   running, not between two stresses, and only once in a setup. It can't judge sense or emphasis.
 - That the word is said at all, that only the guest says it, that “One.” follows, that a survivor
   leaves after the plant has lost count, and that no poem repeats a line.
-- That the question about an earlier guest, and the plant's answer, fit what became of them.
+- That the question about an earlier guest, and the plant's answer, fit what became of them, and
+  that it's clear when a relative is meant.
 - That about half of the guests are eaten, and that most later ones ask after someone. Both are
   counted over 400 books.
 - That names and words don't come round early, and what the headings and the register say.
