@@ -1,48 +1,53 @@
 # Notes
 
 ## Open questions about the spec
-- **Is a word "hidden inside a longer one" by its spelling or by its sound?** Here it's by spelling,
-  in any mix of capitals, and never across a space. So "tea" is in "steal" and in "instead", but not
-  in "pretty" or in "quite a". Most of the slips that guests make match by sound as well, but a few,
-  such as "BEDazzled", only match by spelling. Going by sound would mean rewording other lines too:
-  “You can't have walked” has the sound of "car" (`poem car seed 2`), and "teeth" that of "tea"
-  (`poem tea seed 1`).
-- **Does it count if the plant or the narrator says the word?** Here it does: the trap hears every
-  line of the poem. The verse is written so that only the guest ever says it.
-- **May a setup rely on one of two ways to say a word?** Here it may. “Those clouds are building up
-  again” sets up "rain", though many say "agen", and “The princess bruised and bled” needs
-  "PRINcess". The alternative is to reword both.
-- **May the mayfly be asked after like any other survivor?** Here she is. Her getaway says that she
-  “lived till almost ten to nine”, and yet the next guest may report that she “only mimes”
-  (`book 2 seed 88`), which only fits if it's the same day. The alternative is to give her questions
-  of her own.
+- **What's in capitals when one run of letters in a reply spells the word twice?** Here both sayings
+  are, so "teatea" becomes `TEATEA—”`. The alternative is to mark only the first, which is the one
+  that shuts the trap.
+- **Is a fatal reply wrapped before it's cut off, or after?** Here it's after, so the dash counts
+  towards the width of a row and what's never printed doesn't.
 
 ## Rules that must always hold
 1. The trap shuts when the word is said a second time, even inside a longer word, and at no other
-   time.
+   time. It goes by spelling, in any capitals and never across a space, and anyone's saying counts.
 2. When the trap shuts, the poem ends at once with “Two.” A guest who holds out is never cut short,
    and leaves once the plant has lost count.
 3. The guest is the first to say the word, and the plant answers with “One.”
-4. Every setup really rhymes with the word and scans, so that I hear the word coming.
-5. A guest's swerves never grow calmer, and no poem repeats a line.
+4. Every setup really rhymes with the word and scans, so that I hear the word coming. It may rely on
+   either of two ways to say a word.
+5. A guest's swerves never grow calmer, and no poem repeats a line. When I play, each swerve has more
+   words than the last, and the rhyme, metre and repeats of my replies are my own affair.
 6. A guest only asks after someone who came earlier, and both the question and the plant's answer fit
-   what became of them.
-7. The same request with the same seed gives me the same verse.
+   what became of them. So does the register. For a guest that I played, that's what happened in play.
+7. The same request with the same seed, and the same replies if I play, gives me the same verse.
+8. When I play, I'm eaten exactly when something that I typed in that visit spells out the word, even
+   a reply that's too short, and at that very place.
+9. Apart from my replies and where they lead, a played visit has the verse of the unplayed one with
+   that seed. In a book that lasts while every earlier fate is as in the unplayed book.
 
 ## Other rules that a user would notice
 - The forbidden word is printed in capitals wherever it's said, as in "tRAIN". The guest gets to
   finish the longer word before the trap shuts.
 - Setups are four iambs long, in a southern English accent. A guest's swerves lose the metre as they
   worsen, and at the very worst the rhyme, on purpose.
-- About half of the guests are eaten.
+- About half of the guests that aren't played are eaten.
 - No guest comes twice in a book's first twelve poems, and no word in its first ten. After that a
   name returns on a relative, as "Mister Bagshaw No. 2". A question about a relative has only the
   name, and the narrator adds that it's the latest who is meant.
 - A book's second guest always asks after the first. Most later ones ask after one of the last three,
   and nobody is asked after twice.
+- A book is one day, so the mayfly may be asked after like any other survivor.
 - A book ends with a register of its guests. The plant does the totals, so above two they're "plenty".
 - A seed gives the same verse only until the verse itself is edited.
 - A request that's refused gets one line on standard error. On the command line the exit code is then
   2. On standard input the program goes on to the next line, and still exits with 0.
+- The blanks in a reply are spaces, tabs, carriage returns and form feeds. A no-break space isn't one.
+  Bytes that aren't UTF-8 are printed as "�".
+- A reply is wrapped at 48 characters, counting its closing marks but not its indent. Every row of a
+  goodbye is set in by five spaces.
+- "quit" stops a play even with blanks around it. "exit" is an ordinary reply.
+- The number of words needed is given when standard input is a terminal, once for each swerve or
+  goodbye.
+- If standard input can't be read, even in a play, the program says why and exits with 2.
 - If the output can't be written, as on a full disk, the program only says so when it has finished,
   and exits with 101.
