@@ -2,7 +2,7 @@
 import unicode
 import ./dealer { Dealer }
 import ./guests { Guest }
-import ./poem { Predecessor }
+import ./poem { Predecessor, Script }
 import ./trap { Fate }
 import ./verse { Word }
 import ./words
@@ -19,6 +19,9 @@ type Entry {
   fate: Fate,
   was_asked_after: Bool = false,
 }
+
+// A guest who has been let in, and whose fate isn't known yet.
+pub type Arrival { pub readonly script: Script, pub readonly word: Text, generation: Int }
 
 pub type Book { dealer: Dealer, entries: List<Entry> = [], generations: Map<Text, Int> = Map() }
 
@@ -71,20 +74,30 @@ pub spec fn Book.shows_latest_visit(self, page: [Text]) -> Bool {
     and trap.is_fair(page[3..], entry.word.bytes, entry.fate)
 }
 
-// Receives the next guest, and returns the poem under its heading.
-pub fn Book.next_page(edit self, chosen_word: Word?) -> List<Text> uses nothing {
-  claim @entries.size == (old @entries).size + 1
-  claim @shows_latest_visit(result) and not @entries[@entries.size - 1].was_asked_after
-  claim if chosen_word is some(word) { @entries[@entries.size - 1].word == word.name }
+// Nobody's record has been rewritten, except to mark them as asked after.
+spec fn Book.keeps_records(self, earlier: [Entry]) -> Bool {
+  earlier.size <= @entries.size and every i, entry in earlier {
+    @entries[i].guest == entry.guest
+      and @entries[i].word == entry.word
+      and @entries[i].fate == entry.fate
+      and (@entries[i].was_asked_after or not entry.was_asked_after)
+  }
+}
 
-  // The page has the whole poem, about the guest who goes in the register, and anyone whom it asks
-  // after is newly marked there.
-  claim any poem.compose(_, guest, _, asks_after) returned outcome {
-    latest = @entries.size - 1
-    result[3..] == outcome.lines
-      and @entries[latest].guest == guest
+// Receives the next guest, and writes the script of their visit.
+pub fn Book.admit(edit self, chosen_word: Word?) -> Arrival uses nothing {
+  from constants
+  claim @entries.size == (old @entries).size and @keeps_records(old @entries)
+  claim if chosen_word is some(word) { result.word == word.name }
+
+  // The arrival has the whole script, and anyone whom it asks after is newly marked in the
+  // register.
+  claim any poem.compose(_, guest, word, asks_after) returned script {
+    result.script == script
+      and script.guest == guest
+      and result.word == word.name
       and if asks_after is some(asked) {
-        any i in max(latest - 3, 0)..latest {
+        any i in max(@entries.size - 3, 0)..@entries.size {
           @entries[i].guest == asked.guest
             and @entries[i].was_asked_after
             and not (old @entries)[i].was_asked_after
@@ -97,16 +110,9 @@ pub fn Book.next_page(edit self, chosen_word: Word?) -> List<Text> uses nothing 
     if old @entries is [first] and not first.was_asked_after { asks_after is not none }
   }
 
-  // The guest asks after whoever was chosen, and nobody's record is rewritten.
+  // The guest asks after whoever was chosen.
   claim before poem.compose(_, _, _, asks_after) {
     last Book.choose_predecessor(_) returned chosen and asks_after == chosen
-  }
-
-  claim every i, entry in old @entries {
-    @entries[i].guest == entry.guest
-      and @entries[i].word == entry.word
-      and @entries[i].fate == entry.fate
-      and (@entries[i].was_asked_after or not entry.was_asked_after)
   }
 
   guest = @dealer.deal(guests.all)
@@ -115,13 +121,56 @@ pub fn Book.next_page(edit self, chosen_word: Word?) -> List<Text> uses nothing 
   dealt_word = @dealer.deal(words.all)
   word = chosen_word else dealt_word
   asks_after = @choose_predecessor()
-  outcome = poem.compose(edit @dealer, guest, word, asks_after)
+  script = poem.compose(edit @dealer, guest, word, asks_after)
 
   edit generation = @generations.get_or_insert(guest.name, 0)
   generation += 1
-  @entries.push(Entry { guest, generation, word: word.name, fate: outcome.fate })
+  Arrival { script, word: word.name, generation }
+}
 
-  heading: List<Text> = [full_name(guest, generation).upper_ascii(), guest.description, ""]
+pub fn Arrival.heading(self) -> List<Text> {
+  [full_name(@script.guest, @generation).upper_ascii(), @script.guest.description, ""]
+}
+
+// Enters a visit that's over, for later guests and the register to go by.
+pub fn Book.record(edit self, take arrival: Arrival, fate: Fate) uses nothing {
+  from arrival
+
+  claim @entries.size == (old @entries).size + 1 and @entries[..@entries.size - 1] == old @entries
+  claim @entries.last() is some(entry)
+    and entry.guest == arrival.script.guest
+    and entry.word == arrival.word
+    and entry.fate == fate
+    and not entry.was_asked_after
+
+  @entries.push(Entry {
+    guest: arrival.script.guest,
+    generation: arrival.generation,
+    word: arrival.word,
+    fate,
+  })
+}
+
+// Lets the next guest speak for themselves, and returns the poem under its heading.
+pub fn Book.next_page(edit self, chosen_word: Word?) -> List<Text> uses nothing {
+  claim @entries.size == (old @entries).size + 1 and @keeps_records(old @entries)
+  claim @shows_latest_visit(result) and not @entries[@entries.size - 1].was_asked_after
+  claim if chosen_word is some(word) { @entries[@entries.size - 1].word == word.name }
+
+  // The page has all that the trap left of the script, about the guest who goes in the register.
+  claim any Book.admit(_, _) returned arrival {
+    result[3..] == trap.listen(arrival.script.lines, arrival.word).lines
+      and @entries[@entries.size - 1].guest == arrival.script.guest
+  }
+
+  // A guest who holds out is never cut short.
+  claim @entries.last() is some(entry)
+    and if entry.fate is :escaped { poem.ends_with_getaway(result[3..], entry.guest) }
+
+  arrival = @admit(chosen_word)
+  outcome = trap.listen(arrival.script.lines, arrival.word)
+  heading = arrival.heading()
+  @record(arrival, outcome.fate)
   heading + outcome.lines
 }
 

@@ -14,7 +14,9 @@ const fresh_seeds = 1_000_000
 
 // Every poem is printed by the one function that's proved to print it as the trap left it.
 claim never uses Book.next_page except [print_visit]
-claim never uses poem.compose except [Book.next_page]
+claim never uses poem.compose except [Book.admit]
+claim never uses Book.admit except [Book.next_page]
+claim never uses Book.record except [Book.next_page]
 
 // Prints the seed, so that the user can ask for the same verse again.
 fn open_book(chosen_seed: Int?) -> Book {

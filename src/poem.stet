@@ -1,4 +1,4 @@
-// Writes the script of one visit, and lets the trap hear it.
+// Writes the script of one visit.
 import ./dealer { Dealer }
 import ./duel
 import ./guests { Guest }
@@ -13,8 +13,8 @@ type Ending = keep_guard | nearly_slip | slip
 // Someone who called before, and whom a guest asks after. A relative wasn't the first of that name.
 pub data Predecessor { guest: Guest, is_relative: Bool, fate: trap.Fate }
 
-// A script that's being written, with a blank line between its stanzas. "$he" in a line is `guest`.
-type Script { guest: Guest, lines: List<Text> = [] }
+// A script has a blank line between its stanzas. "$he" in a line that's added is `guest`.
+pub type Script { pub readonly guest: Guest, pub readonly lines: List<Text> = [] }
 
 fn Script.begin_stanza(edit self) { @lines.push("") }
 
@@ -83,20 +83,15 @@ fn choose_ending(edit dealer: Dealer) -> Ending {
   }
 }
 
-pub fn compose(
-  edit dealer: Dealer,
-  guest: Guest,
-  word: Word,
-  asks_after: Predecessor?,
-) -> trap.Outcome {
-  claim trap.is_fair(result.lines, word.name.bytes, result.fate)
+pub spec fn ends_with_getaway(lines: [Text], guest: Guest) -> Bool {
+  lines.size >= 2
+    and lines[lines.size - 2] == guest.fill_in(guest.getaway.0)
+    and lines[lines.size - 1] == guest.fill_in(guest.getaway.1)
+}
 
-  // A guest who holds out is never cut short.
-  claim if result.fate is :escaped {
-    result.lines.size >= 2
-      and result.lines[result.lines.size - 2] == guest.fill_in(guest.getaway.0)
-      and result.lines[result.lines.size - 1] == guest.fill_in(guest.getaway.1)
-  }
+pub fn compose(edit dealer: Dealer, guest: Guest, word: Word, asks_after: Predecessor?) -> Script {
+  from guest
+  claim result.guest == guest and ends_with_getaway(result.lines, guest)
 
   manner = dealer.deal(manners.all)
   var script = Script { guest }
@@ -119,5 +114,5 @@ pub fn compose(
   script.begin_stanza()
   script.add_lines(dealer.deal(manner.lapses))
   script.add(guest.getaway)
-  trap.listen(script.lines, word.name)
+  script
 }

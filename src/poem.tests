@@ -7,7 +7,7 @@ test "any guest may meet any word, and the poem is fair" {
     for word in words.all {
       seed += 1
       var dealer = Dealer(seed)
-      poem = compose(edit dealer, guest, word, none)
+      poem = trap.listen(compose(edit dealer, guest, word, none).lines, word.name)
       expect expect_fair_poem(poem.lines, word.name) == (poem.fate is :eaten)
     }
   }
@@ -18,7 +18,7 @@ test "with any word, some guests slip, some nearly do, and some never drop their
     var dealer = Dealer(1), seen = Set<Text>()
     for _ in 0..40 {
       guest = dealer.deal(guests.all)
-      poem = compose(edit dealer, guest, word, none)
+      poem = trap.listen(compose(edit dealer, guest, word, none).lines, word.name)
       expect expect_fair_poem(poem.lines, word.name) == (poem.fate is :eaten)
       has_said_goodbye = poem.lines.any(line => line.contains(guest.farewell))
       seen.add("{poem.fate.name}{if has_said_goodbye { " after a goodbye" } else { "" }}")
@@ -36,7 +36,7 @@ test "a guest asks after a predecessor by name, and question and answer both fit
       word = dealer.deal(words.all)
       guest = dealer.deal(guests.all.filter(other => other.name != earlier.name))
       asks_after = Predecessor { guest: earlier, is_relative, fate }
-      lines = compose(edit dealer, guest, word, asks_after).lines
+      lines = trap.listen(compose(edit dealer, guest, word, asks_after).lines, word.name).lines
       _ = expect_fair_poem(lines, word.name)
       expect_fitting_enquiry(lines, earlier, is_relative, fate is :eaten)
       expect lines.any(line => line.contains(earlier.remains.0)) == (fate is :eaten)

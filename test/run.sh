@@ -28,3 +28,6 @@ echo | cat first - | cmp - asked
   /./ { text = text " " tolower($0); before_last = last; last = $0 }
   END { if (poems != 20000) { print "only " poems " fair poems"; exit 1 } }
 '
+
+# A seed keeps its verse. This sum should only change when the verse itself is edited.
+test "$("$PROGRAM" book 2000 seed 1 | cksum)" = "2199129176 3832825"
