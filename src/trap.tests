@@ -40,3 +40,28 @@ test "the trap agrees with a listener who takes a character at a time" (pieces: 
   script = pieces.map(piece => piece.text).join("") + "."
   expect heard(script, "tea") == model(script)
 }
+
+test interrupt {
+  "", "tea"                   => none
+  "quite a pretty tee", "tea" => none
+  "te a, te-a, téa", "tea"    => none
+  "tea", "tea"                => "TEA—”"
+  "Instead, mud", "tea"       => "InsTEAd—”"
+  "steam-pudding", "tea"      => "sTEAm—”"
+  "Take cAre of you!", "car"  => "Take CARe—”"
+  "a tea, then tea", "tea"    => "a TEA—”"
+  "unteateable tea", "tea"    => "unTEATEAble—”"
+  "éteamé", "tea"             => "éTEAm—”"
+  "tea2", "tea"               => "TEA—”"
+}
+
+test "a reply is cut off just where a script's second saying is" (pieces: List<Piece>) {
+  reply = pieces.map(piece => piece.text).join("")
+  match interrupt(reply, "tea") {
+    none => expect not reply.lower_ascii().contains("tea")
+    some(cut) => {
+      expect "tea {cut}\n“Two.”".lower_ascii() == model("tea {reply}").lower_ascii()
+      expect cut.count("TEA") == cut.lower_ascii().count("tea")
+    }
+  }
+}
