@@ -1,16 +1,13 @@
 // The heart of a poem: the plant sets up the word, and the guest swerves, worse each time.
-import unicode/wrapping
 import ./dealer { Dealer }
 import ./verse { Word }
 
 // The states that a guest goes through, in order.
 pub type Desperation = neat | wordy | frantic | wrecked
 
-// The lines of one exchange: the plant's setup, and then the guest's reply.
-pub data Round { desperation: Desperation, lines: List<Text> }
-
-const overflow_indent = "        "
-const overflow_width = 48.0
+// The lines of one exchange: the plant's setup, and then the guest's reply. `opening` is that reply
+// as far as the swerve.
+pub data Round { desperation: Desperation, lines: List<Text>, opening: Text }
 
 const stammers: List<Str> = ["um,", "er,", "well,", "ah,", "hm,", "you know,"]
 const gasps: List<Str> = ["oh, help,", "no, wait,", "oh, heavens,", "no no no,", "don't tell me,"]
@@ -38,11 +35,10 @@ fn swerves(word: Word, desperation: Desperation) -> [Str] {
 // and the swerve tumbles on down the page.
 fn reply_lines(
   edit dealer: Dealer,
-  lead_in: Str,
+  opening: Str,
   swerve: Str,
   desperation: Desperation,
 ) -> List<Text> {
-  opening = "{verse.guest_indent}“{lead_in}..."
   overflow = match desperation {
     :neat => return ["{opening} {swerve}.”"]
     :wordy => "{dealer.deal(stammers)} {swerve}.”"
@@ -51,10 +47,7 @@ fn reply_lines(
   }
 
   var lines: List<Text> = [opening]
-  for row in wrapping.at_spaces(overflow, overflow_width, piece => F64(piece.char_count())) {
-    lines.push("{overflow_indent}{row}")
-  }
-
+  lines.append(verse.wrap(verse.swerve_indent, overflow))
   lines
 }
 
@@ -65,9 +58,10 @@ fn round(edit dealer: Dealer, word: Word, desperation: Desperation) -> Round {
   (setup, lead_in) = dealer.deal(baits)
   swerve = dealer.deal(swerves(word, desperation))
 
+  opening = "{verse.guest_indent}“{lead_in}..."
   var lines: List<Text> = ["“{setup}”"]
-  lines.append(reply_lines(edit dealer, lead_in, swerve, desperation))
-  Round { desperation, lines }
+  lines.append(reply_lines(edit dealer, opening, swerve, desperation))
+  Round { desperation, lines, opening }
 }
 
 spec fn only_worsens(fought: [Round]) -> Bool {

@@ -1,10 +1,12 @@
 // flytrap [REQUEST]
 //
 // Prints comic verse duels between a flytrap and its guests. It answers the request on its command
-// line, or if there's none, one on each line of standard input.
+// line, or if there's none, one on each line of standard input. A player's replies are read from
+// standard input either way.
 import io
 import system
 import ./book { Book }
+import ./play
 import ./poem
 import ./request { Refusal, Request }
 import ./verse { Word }
@@ -12,11 +14,12 @@ import ./verse { Word }
 // A seed that we choose is short enough to type again.
 const fresh_seeds = 1_000_000
 
-// Every poem is printed by the one function that's proved to print it as the trap left it.
+// Every poem is printed, and its guest's fate recorded, by a function that's proved to go by the
+// trap.
 claim never uses Book.next_page except [print_visit]
 claim never uses poem.compose except [Book.admit]
-claim never uses Book.admit except [Book.next_page]
-claim never uses Book.record except [Book.next_page]
+claim never uses Book.admit except [Book.next_page, play_visit]
+claim never uses Book.record except [Book.next_page, play_visit]
 
 // Prints the seed, so that the user can ask for the same verse again.
 fn open_book(chosen_seed: Int?) -> Book {
@@ -39,7 +42,15 @@ fn print_visit(edit visitors: Book, word: Word?) uses Console.print {
   Console.print(visitors.next_page(word).join("\n"))
 }
 
-fn answer(asked: Request) uses Console.print, Random {
+fn play_visit(edit visitors: Book, word: Word?, edit input: io.Reader) {
+  arrival = visitors.admit(word)
+  Console.print(arrival.heading().join("\n"))
+  fate = play.perform(arrival.script, arrival.word, edit input)
+  visitors.record(arrival, fate)
+}
+
+fn answer(asked: Request, edit input: io.Reader)
+    uses Console.print, Random, Stdin, files.read, Terminal, Log {
   // Besides its poems, an answer has only the seed, and in a book the dividers and the register.
   claim if asked is :poem(_, _) {
     print_visit.calls.size == 1 and Console.print.calls.size == 2
@@ -49,7 +60,9 @@ fn answer(asked: Request) uses Console.print, Random {
     print_visit.calls.size == size and Console.print.calls.size == 2 * size + 2
   }
 
-  claim before open_book(given) { asked is :poem(_, seed) | :book(_, seed) and given == seed }
+  claim before open_book(given) {
+    asked is :poem(_, seed) | :book(_, seed) | :play(_, seed) and given == seed
+  }
 
   match asked {
     :poem(word, seed) => {
@@ -67,6 +80,10 @@ fn answer(asked: Request) uses Console.print, Random {
 
       Console.print(visitors.register())
     }
+    :play(word, seed) => {
+      var visitors = open_book(seed)
+      play_visit(edit visitors, word, edit input)
+    }
     :help => Console.print(request.help())
     :quit => {}
   }
@@ -74,10 +91,9 @@ fn answer(asked: Request) uses Console.print, Random {
 
 fn complain(refusal: Refusal) { Log.line("flytrap: {system.unquoted_line(refusal.text())}") }
 
-fn converse() {
+fn converse(edit input: io.Reader) {
   if Terminal.is_terminal(:input) { Console.print("DON'T SAY IT TWICE\n\n{request.help()}\n") }
 
-  var input = io.stdin()
   while input.read_line() is some(line) {
     asked = request.parse(line.utf8_lossy()) catch refusal {
       complain(refusal)
@@ -85,15 +101,15 @@ fn converse() {
     }
 
     if asked is :quit { return }
-    answer(asked)
+    answer(asked, edit input)
     Console.print("")
   }
 }
 
-fn main() -> u8 {
+fn run(edit input: io.Reader) -> u8 {
   arguments = Env.args().map(argument => "{argument}")
   if arguments.is_empty() {
-    converse() catch e { return io.report(2, "flytrap: {e}") }
+    converse(edit input)
     return 0
   }
 
@@ -102,6 +118,16 @@ fn main() -> u8 {
     return 2
   }
 
-  answer(asked)
+  answer(asked, edit input)
   0
+}
+
+fn main() -> u8 {
+  var input = io.stdin()
+  run(edit input) catch e {
+    match e {
+      play.Unfinished(_) => io.report(1, "flytrap: The visit is unfinished.")
+      io.Error(reason) => io.report(2, "flytrap: {reason}")
+    }
+  }
 }

@@ -92,3 +92,79 @@ test "a reader that goes away ends the tool with 141" with scenarios {
     expect process.wait_for_exit(1m) == 141
   })
 }
+
+const transcripts = embed "../test/golden/"
+
+fn transcript(name: Str) -> Text {
+  (_, bytes) = transcripts.first_where(file => file.0 == "{name}.txt") else panic("no such file")
+  bytes.utf8_lossy()
+}
+
+const unfinished = "flytrap: The visit is unfinished.\n"
+
+fn be_more_desperate(counts: [Str]) -> Text {
+  counts.map(count => "flytrap: Be more desperate: at least {count}.\n").join("")
+}
+
+test "a player who never says the word gets away" with scenarios {
+  with_tool(() => {
+    input = "hot mud\nboiled bay leaves\nquite a strong brew\nwhat you pour on knees\nToodle-oo\n"
+    expect run_command("play tea seed 5", input) == CommandResult { stdout: transcript("escape") }
+  })
+}
+
+test "a swerve or a goodbye that hides the word is fatal, even if it's too short" with scenarios {
+  with_tool(() => {
+    expect run_command("play tea seed 3", "hot brown puddle\nInstead, mud\n")
+      == CommandResult { stdout: transcript("swerve_fatal") }
+
+    input = "tin jaguar\nbox on wheels\na bus, but small\na horse with no horse\n"
+      + "the thing that goes brum brum\nTake cAre of you!\n"
+    expect run_command("play car seed 8", input)
+      == CommandResult { stdout: transcript("goodbye_fatal") }
+  })
+}
+
+test "a reply that's too short is asked for again, and others are printed as typed" with scenarios {
+  with_tool(() => {
+    input = "help\n  ripe   nectarine \ninky stick\n\n$he has \{ink}\na thing that writes\n"
+      + "a quill, or a quill\n"
+    expect run_command("play pen seed 2", input) == CommandResult {
+      stdout: transcript("too_short"),
+      stderr: be_more_desperate(["2 words", "3 words", "3 words"]),
+    }
+  })
+}
+
+test "quit, or the end of the input, leaves the visit unfinished" with scenarios {
+  with_tool(() => {
+    input = "hot mud\n" + each("QUIT\nboiled bay leaves\n", " quit\t\r\npoem\n", "")
+    stopped = CommandResult { exit_code: 1, stdout: transcript("quit"), stderr: unfinished }
+    expect run_command("play tea seed 2", input) == stopped
+    expect run_command("", "play tea seed 2\n{input}") == stopped
+  })
+}
+
+test "after a play on standard input, the next line is a request again" with scenarios {
+  with_tool(() => {
+    run = run_command("", "play tea seed 7\nsteam-pudding\nplay coffee\n")
+    expect run.exit_code == 0 and run.stdout == transcript("on_stdin")
+    expect run.stderr.starts_with("flytrap: I have no rhymes for “coffee”.")
+  })
+}
+
+test "at a terminal, a player sees the lead-in and then how many words to type" with scenarios {
+  with_tool(() => {
+    session = start_command("play tea seed 2", has_terminal: true)
+    shows = "cup of...\n(Your turn: at least 2 words.)\n"
+    expect becomes_true(1s, () => session.terminal_output().replace("\r", "").ends_with(shows))
+    session.type_text("very hot mud\n")
+    expect becomes_true(1s, () => session.terminal_output().contains("at least 4 words"))
+    session.type_text("quit\n")
+    expect session.wait_for_exit(1s) == 1
+
+    piped = start_command("play tea seed 2", has_piped_output: true, has_terminal: true)
+    piped.type_text("hot mud\nquit\n")
+    expect piped.wait_for_exit(1s) == 1 and piped.stdout() == transcript("quit")
+  })
+}

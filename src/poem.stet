@@ -13,8 +13,17 @@ type Ending = keep_guard | nearly_slip | slip
 // Someone who called before, and whom a guest asks after. A relative wasn't the first of that name.
 pub data Predecessor { guest: Guest, is_relative: Bool, fate: trap.Fate }
 
+pub type Part = swerve | goodbye
+
+// Where a player speaks. The script's lines in `start..end` give way to `lead_in` and the reply.
+pub data Gap { part: Part, start: Size, end: Size, lead_in: Text }
+
 // A script has a blank line between its stanzas. "$he" in a line that's added is `guest`.
-pub type Script { pub readonly guest: Guest, pub readonly lines: List<Text> = [] }
+pub type Script {
+  pub readonly guest: Guest,
+  pub readonly lines: List<Text> = [],
+  pub readonly gaps: List<Gap> = [],
+}
 
 fn Script.begin_stanza(edit self) { @lines.push("") }
 
@@ -62,7 +71,9 @@ fn Script.add_duel(edit self, edit dealer: Dealer, word: Word, manner: Manner) {
       @begin_stanza()
     }
 
+    after_setup = @lines.size + 1
     @lines.extend(round.lines)
+    @gaps.push(Gap { part: :swerve, start: after_setup, end: @lines.size, lead_in: round.opening })
     previous = round.desperation
   }
 }
@@ -71,7 +82,10 @@ fn Script.add_duel(edit self, edit dealer: Dealer, word: Word, manner: Manner) {
 fn Script.add_goodbye(edit self, edit dealer: Dealer, manner: Manner, last_lines: [Str]) {
   @begin_stanza()
   @add(dealer.deal(manner.feints))
+
+  start = @lines.size
   @add_speech([(@guest.farewell, dealer.deal(last_lines))])
+  @gaps.push(Gap { part: :goodbye, start, end: @lines.size, lead_in: @lines[start] })
 }
 
 // Half of all guests slip.

@@ -4,7 +4,12 @@ import ./words
 
 pub type GuestCount = Int where it >= 1
 
-pub type Request = poem(word: Word?, seed: Int?) | book(size: GuestCount, seed: Int?) | help | quit
+pub type Request =
+  | poem(word: Word?, seed: Int?)
+  | book(size: GuestCount, seed: Int?)
+  | play(word: Word?, seed: Int?)
+  | help
+  | quit
 
 pub type Refusal = unknown_request(Text) | unknown_word(Text) | bad_size(Text) | bad_seed(Text)
 
@@ -32,6 +37,8 @@ pub fn help() -> Text {
                  {word_list()}
     book         a visitors' book, with {usual_book_size} guests
     book N       a visitors' book, with N guests
+    play         one visit, in which you type the guest's swerves
+    play WORD    the same, about a word of your choice
     help         this list
     quit         leave while you can
     Add “seed N” to a request to get the same verse each time.
@@ -68,6 +75,8 @@ pub fn parse(line: Str) -> Request {
     ["poem", name] => :poem(find_word(name), seed)
     ["book"] => :book(usual_book_size, seed)
     ["book", size] => :book(parse_size(size), seed)
+    ["play"] => :play(none, seed)
+    ["play", name] => :play(find_word(name), seed)
     ["help" | "--help" | "-h"] => :help
     ["quit" | "exit"] => :quit
     else => fail Refusal.unknown_request(line.trim())

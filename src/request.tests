@@ -42,3 +42,11 @@ test "a number is taken just when it's within the limits that a refusal gives" (
   expect limits.size == 2
   expect is_taken == (limits[0] <= number <= limits[1])
 }
+
+test "play takes what poem does, and is refused in the same ways" {
+  expect parse("play") is :play(none, none)
+  expect parse(" Play TEA seed 7") is :play(some(word), some(7)) and word.name == "tea"
+  expect parse("play tea cake") fails :unknown_request("play tea cake")
+  expect parse("play coffee") fails :unknown_word("coffee")
+  expect parse("play seed x") fails :bad_seed("x")
+}

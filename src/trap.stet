@@ -1,7 +1,7 @@
 // The trap: it listens to a script, and ends it where a word is said for the second time.
 //
 // Nothing else decides a guest's fate. A script always runs on to a safe exit, and the trap either
-// lets it get there or doesn't.
+// lets it get there or doesn't. When the guest is played, it listens to each reply instead.
 
 pub type Fate = escaped | eaten
 
@@ -11,7 +11,7 @@ pub data Outcome { lines: List<Text>, fate: Fate }
 // The place in a script where a saying of the word begins.
 data Place { line: Size, byte: Size }
 
-const last_word = "“Two.”"
+pub const last_word = "“Two.”"
 const interruption = "—”"
 
 // Capitals don't matter, and nor do the letters on either side.
