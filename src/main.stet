@@ -14,6 +14,8 @@ import ./verse { Word }
 // A seed that we choose is short enough to type again.
 const fresh_seeds = 1_000_000
 
+const divider = "\n                * * *\n"
+
 // Every poem is printed, and its guest's fate recorded, by a function that's proved to go by the
 // trap.
 claim never uses Book.next_page except [print_visit]
@@ -61,7 +63,8 @@ fn answer(asked: Request, edit input: io.Reader)
   }
 
   claim before open_book(given) {
-    asked is :poem(_, seed) | :book(_, seed) | :play(_, seed) and given == seed
+    asked is :poem(_, seed) | :book(_, seed) | :play(_, seed) | :play_book(_, seed)
+      and given == seed
   }
 
   match asked {
@@ -75,7 +78,7 @@ fn answer(asked: Request, edit input: io.Reader)
         invariant print_visit.calls.size == done and Console.print.calls.size == 2 * done + 1
 
         print_visit(edit visitors, none)
-        Console.print("\n                * * *\n")
+        Console.print(divider)
       }
 
       Console.print(visitors.register())
@@ -83,6 +86,15 @@ fn answer(asked: Request, edit input: io.Reader)
     :play(word, seed) => {
       var visitors = open_book(seed)
       play_visit(edit visitors, word, edit input)
+    }
+    :play_book(size, seed) => {
+      var visitors = open_book(seed)
+      for _ in 0..size {
+        play_visit(edit visitors, none, edit input)
+        Console.print(divider)
+      }
+
+      Console.print(visitors.register())
     }
     :help => Console.print(request.help())
     :quit => {}

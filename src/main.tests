@@ -168,3 +168,31 @@ test "at a terminal, a player sees the lead-in and then how many words to type" 
     expect piped.wait_for_exit(1s) == 1 and piped.stdout() == transcript("quit")
   })
 }
+
+test "in a played book, the next guest and the register go by what happened in play"
+    with scenarios {
+  with_tool(() => {
+    input = "old sea water\na drumstick, please\nbaked goods\na piece of cake\n"
+    expect run_command("play book 2 seed 12", input) == CommandResult { stdout: transcript("book") }
+  })
+}
+
+test "a played book that's unfinished has no register" with scenarios {
+  with_tool(() => {
+    run = run_command("play book 2 seed 12", "old sea water\na drumstick, please\n")
+    expect run.exit_code == 1 and run.stderr == unfinished
+    expect run.stdout.ends_with("“They'd make a lovely...\n")
+    expect transcript("book").starts_with(run.stdout)
+  })
+}
+
+test "help lists the played requests, and a bad one is refused" with scenarios {
+  with_tool(() => {
+    help = printed("help")
+    expect ["play", "play WORD", "play book", "play book N"].all(
+      form => help.contains("\n{form}  ")
+    )
+    expect run_command("play book 0") == run_command("book 0")
+    expect run_command("play coffee") == run_command("poem coffee")
+  })
+}

@@ -8,6 +8,7 @@ pub type Request =
   | poem(word: Word?, seed: Int?)
   | book(size: GuestCount, seed: Int?)
   | play(word: Word?, seed: Int?)
+  | play_book(size: GuestCount, seed: Int?)
   | help
   | quit
 
@@ -39,6 +40,8 @@ pub fn help() -> Text {
     book N       a visitors' book, with N guests
     play         one visit, in which you type the guest's swerves
     play WORD    the same, about a word of your choice
+    play book    a visitors' book, in which you play all {usual_book_size} guests
+    play book N  the same, with N guests
     help         this list
     quit         leave while you can
     Add “seed N” to a request to get the same verse each time.
@@ -76,6 +79,8 @@ pub fn parse(line: Str) -> Request {
     ["book"] => :book(usual_book_size, seed)
     ["book", size] => :book(parse_size(size), seed)
     ["play"] => :play(none, seed)
+    ["play", "book"] => :play_book(usual_book_size, seed)
+    ["play", "book", size] => :play_book(parse_size(size), seed)
     ["play", name] => :play(find_word(name), seed)
     ["help" | "--help" | "-h"] => :help
     ["quit" | "exit"] => :quit

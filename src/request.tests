@@ -50,3 +50,11 @@ test "play takes what poem does, and is refused in the same ways" {
   expect parse("play coffee") fails :unknown_word("coffee")
   expect parse("play seed x") fails :bad_seed("x")
 }
+
+test "play book takes what book does, and is refused in the same ways" {
+  expect parse("play book") is :play_book(6, none)
+  expect parse("play book seed 2") is :play_book(6, some(2))
+  expect parse("PLAY BOOK 1 seed 2") is :play_book(1, some(2))
+  expect parse("play book {each("0", "-1", "tea", "9223372036854775808")}") fails :bad_size(_)
+  expect parse("play book 2 3") fails :unknown_request("play book 2 3")
+}
