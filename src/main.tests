@@ -1,6 +1,8 @@
 // These tests run the real main on a simulated machine.
 import server/scenarios { CommandResult, becomes_true, run_command, start_command }
-import ./reader { expect_fair_poem }
+import ./guests
+import ./player
+import ./reader { expect_fair_poem, expect_fitting_enquiry }
 import ./words
 
 fn with_tool(scene: fn()) { scenarios.run(main, autostart: false, scene) }
@@ -194,5 +196,141 @@ test "help lists the played requests, and a bad one is refused" with scenarios {
     )
     expect run_command("play book 0") == run_command("book 0")
     expect run_command("play coffee") == run_command("poem coffee")
+  })
+}
+
+fn as_input(lines: [Text]) -> Text { lines.map(line => "{line}\n").join("") }
+
+// Ever longer replies, with no forbidden word in them.
+fn safe_replies(count: Int, shortest: Int) -> List<Text> {
+  List.filled_by(count, i => "um ".repeat(shortest + i))
+}
+
+// Returns whether the guest got away.
+fn expect_play_as_modelled(seed: Int, replies: [Text]) -> Bool {
+  run = run_command("play tea seed {seed}", as_input(replies))
+  var unread = copy replies
+  played = player.model(printed("poem tea seed {seed}"), edit unread, run.stdout)
+  expect run == CommandResult {
+    exit_code: if played.is_unfinished { 1 } else { 0 },
+    stdout: as_input(played.lines),
+    stderr: played.complaints + if played.is_unfinished { unfinished } else { "" },
+  }
+
+  not played.is_eaten and not played.is_unfinished
+}
+
+table Keys | text: Str {
+  te       | "tE"
+  a        | "a"
+  word     | " mud "
+  words    | " naïve “brown”  water, $he said "
+  long     | "hhhhhhhhhhhhhhhhhhhhhhhhh"
+  space    | " "
+  tab      | "\t"
+  no_break | "\u{a0}"
+  help     | "help"
+  quit     | "Quit"
+}
+
+test "a played visit agrees with a plain model" (
+  seed: Int,
+  typed: List<List<Keys>>,
+  holds_out: Bool,
+) with scenarios {
+  var replies = typed.map(keys => keys.map(key => key.text).join(""))
+  if holds_out { replies.append(safe_replies(7, 30)) }
+  with_tool(() => { _ = expect_play_as_modelled(seed, replies) })
+}
+
+test "a careful player gets away, even where the unplayed guest slipped" with scenarios {
+  with_tool(() => {
+    var slipped = 0
+    for seed in 1..=12 {
+      expect expect_play_as_modelled(seed, safe_replies(7, 2))
+      if printed("poem tea seed {seed}").ends_with("“Two.”\n") { slipped += 1 }
+    }
+
+    expect 0 < slipped < 12
+  })
+}
+
+test "a reply of any length is wrapped, at any turn, whether or not it's fatal" with scenarios {
+  with_tool(() => {
+    // This visit has four swerves and a goodbye.
+    for turn in [0, 3, 4] {
+      for length in 31..=42 {
+        for ending in ["mud  ", "steam-pudding"] {
+          reply = "a a a a {"é".repeat(length)} {ending}"
+          replies = safe_replies(turn, 2) + [reply] + safe_replies(5, 9)
+          expect expect_play_as_modelled(5, replies) == (ending == "mud  ")
+        }
+      }
+    }
+  })
+}
+
+test "a goodbye needs one word" with scenarios {
+  with_tool(() => {
+    expect run_command("play tea seed 5", as_input(safe_replies(4, 2) + [" ", "exit"])).stderr
+      == be_more_desperate(["1 word"])
+  })
+}
+
+test "a large count of words is written as the program's other numbers are" with scenarios {
+  with_tool(() => {
+    expect run_command("play tea seed 5", as_input(safe_replies(1, 1000) + [""])).stderr
+      == be_more_desperate(["1001 words"]) + unfinished
+  })
+}
+
+// For each guest, the turn at which the player says every forbidden word, if they last that long.
+type Slips = List<u8> where 1 <= it.size <= 15
+
+test "a played book tells what became of each guest, in the unplayed verse while it can" (
+  seed: Int,
+  slips: Slips,
+) with scenarios {
+  // The scripts are only looked at to know how many replies to type.
+  var rehearsal = Book(seed), replies = List<Text>(), is_eaten = List<Bool>()
+  for slip in slips {
+    arrival = rehearsal.admit(none)
+    (turns, fatal_turn) = (arrival.script.gaps.size, Int(slip % 10))
+    replies.append(safe_replies(min(turns, fatal_turn), 2))
+    if fatal_turn < turns { replies.push(words.all.map(word => word.name).join(" ")) }
+    is_eaten.push(fatal_turn < turns)
+    rehearsal.record(arrival, if fatal_turn < turns { :eaten } else { :escaped })
+  }
+
+  with_tool(() => {
+    request = "book {slips.size} seed {seed}"
+    run = run_command("play {request}", as_input(replies))
+    expect run.exit_code == 0 and run.stderr == ""
+    expect run == run_command("play {request}", as_input(replies))
+
+    pages = run.stdout.split_text("\n{divider}\n").list()
+    expect pages.size == slips.size + 1
+    callers = pages[..slips.size].map(
+      page => guests.all.first_where(guest => page.contains(guest.arrival[0]))
+        else panic("nobody came")
+    )
+
+    register = pages[slips.size].lines()
+    for i, guest in callers {
+      expect pages[i].ends_with("“Two.”") == is_eaten[i]
+      expect register[i + 2].starts_with(guest.name)
+      expect register[i + 2].ends_with(if is_eaten[i] { "dinner)" } else { "“{guest.remark}”" })
+      for j in max(i - 3, 0)..i {
+        if not pages[i].contains(callers[j].name) { continue }
+        is_relative = callers[..j].has(callers[j])
+        expect_fitting_enquiry(lines_of(pages[i]), callers[j], is_relative, is_eaten[j])
+      }
+    }
+
+    unplayed = printed(request)
+    for i, page in unplayed.split_text("\n{divider}\n").list()[..slips.size] {
+      expect pages[i] == player.model(page, edit replies, pages[i]).lines.join("\n")
+      if page.ends_with("“Two.”") != is_eaten[i] { break }
+    }
   })
 }

@@ -3,7 +3,6 @@
 // The whole script is written before anything is read, so replies can't change the verse. They only
 // fill its gaps, or end it early.
 import io
-import system
 import ./poem { Script }
 import ./trap { Fate }
 import ./verse
@@ -27,7 +26,9 @@ fn prompt(needed: Int) uses Terminal, Log {
   if Terminal.is_terminal(:input) { Log.line("(Your turn: at least {words(needed)}.)") }
 }
 
-fn words(count: Int) -> LogLine { "{system.unquoted_line(count.with_noun("word"))}" }
+fn words(count: Int) -> LogLine {
+  if count == 1 { "1 word" } else { "{count} words" }
+}
 
 fn read_reply(edit input: io.Reader) -> Text {
   line = input.read_line() else fail Unfinished {}

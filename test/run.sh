@@ -31,3 +31,23 @@ echo | cat first - | cmp - asked
 
 # A seed keeps its verse. This sum should only change when the verse itself is edited.
 test "$("$PROGRAM" book 2000 seed 1 | cksum)" = "2199129176 3832825"
+
+# A reply of a million words is printed whole, and the trap hears the end of a longer one.
+{ yes um | head -n 1000000 | tr '\n' ' '; echo; } > reply
+{ cat reply; tr -d '\n' < reply; echo 'instead, mud'; } | "$PROGRAM" play tea seed 5 > out
+test "$(grep '^        ' out | wc -w)" = 2000001
+test "$(tail -n 2 out | tr -d '\n' | sed 's/.* //')" = 'insTEAd—”“Two.”'
+
+# Bytes that aren't UTF-8 don't hide the word, and nor does a last line with no end.
+printf 'hot \342tea\377' | "$PROGRAM" play tea seed 5 | grep -q '^        hot �TEA—”$'
+
+# In a very long played book, everyone who says the word is eaten and registered.
+yes 'bed car cat jam light pen pie rain rum tea' | head -n 20000 > replies
+"$PROGRAM" play book 20000 seed 1 < replies > out
+test "$(grep -c '^“Two.”$' out)" = 20000
+test "$(grep -c '(stayed for dinner)$' out)" = 20000
+
+# A failed read isn't taken for the end of the input.
+code=0
+"$PROGRAM" play seed 1 < . > out 2> err || code=$?
+test "$code" = 2

@@ -1,0 +1,106 @@
+// A plain model of a played visit, which works from the printed lines of the unplayed one.
+import ./guests
+import ./manners
+import ./words
+
+pub data Played {
+  lines: List<Text> = [],
+  complaints: Text = "",
+  is_eaten: Bool = false,
+  is_unfinished: Bool = false,
+}
+
+fn words_in(reply: Str) -> List<Text> {
+  reply.replace("\t", " ").split(' ').filter(word => word != "").map(word => "{word}")
+}
+
+fn Played.say(edit self, indent: Int, speech: Str, closing: Str) {
+  var row = ""
+  for word in words_in(words_in(speech).join(" ") + closing) {
+    if row != "" and "{row} {word}".char_count() > 48 {
+      @lines.push(" ".repeat(indent) + replace(edit row, ""))
+    }
+
+    row.add(if row == "" { word } else { " {word}" })
+  }
+
+  @lines.push(" ".repeat(indent) + row)
+}
+
+fn cut_short(reply: Str, word: Str) -> Text {
+  var heard = ""
+  for c in reply.chars {
+    if heard.lower_ascii().contains(word) and c is not 'a'..='z' | 'A'..='Z' { break }
+    heard.push_char(c)
+    if heard.lower_ascii().ends_with(word) {
+      heard = heard[..heard.size - word.size] + word.upper_ascii()
+    }
+  }
+
+  heard
+}
+
+// Returns how many words were accepted, or none if the visit is over.
+fn Played.turn(edit self, edit replies: List<Text>, word: Str, needed: Int, indent: Int) -> Int? {
+  while not replies.is_empty() {
+    reply = replies.remove(0)
+    if words_in(reply.lower_ascii()) == ["quit"] { break }
+    if reply.lower_ascii().contains(word) {
+      @say(indent, cut_short(reply, word), "—”")
+      @lines.push("“Two.”")
+      @is_eaten = true
+      return none
+    }
+
+    count = words_in(reply).size
+    if count >= needed {
+      @say(indent, reply, "”")
+      return count
+    }
+
+    plural = if needed == 1 { "" } else { "s" }
+    @complaints.add("flytrap: Be more desperate: at least {needed} word{plural}.\n")
+  }
+
+  @is_unfinished = true
+  none
+}
+
+// Where the unplayed guest slipped, their poem doesn't show how the plant would have lost count. So
+// that's taken from `actual`, if it's a way in which the plant can.
+fn getaway_in(actual: Str) -> List<Text> {
+  guest = guests.all.first_where(guest => actual.contains(guest.arrival[0])) else panic("no guest")
+  lapses = manners.all.flat_map(manner => manner.lapses)
+  lapse = lapses.first_where(lapse => actual.contains(lapse[0])) else panic("it never lost count")
+  ending: List<Str> = ["", lapse[0], lapse[1], lapse[2], lapse[3], guest.getaway.0, guest.getaway.1]
+  ending.map(line => "{line}")
+}
+
+// Uses up as many of the replies as the visit reads.
+pub fn model(unplayed: Str, edit replies: List<Text>, actual: Str) -> Played {
+  word = words.all.first_where(word => unplayed.contains(" {word.name.upper_ascii()}.”"))
+    else panic("nobody let a word drop")
+  baits = word.gentle_baits + word.pressing_baits
+
+  var played = Played {}, last_count = 1, is_guest_speaking = false
+  for line in unplayed.lines() {
+    if is_guest_speaking and line.starts_with(" ") { continue }
+    is_guest_speaking = false
+    if line == "“Two.”" {
+      played.lines.append(getaway_in(actual))
+      break
+    }
+
+    played.lines.push(line)
+    if baits.first_where(bait => line == "“{bait.0}”") is some((_, lead_in)) {
+      played.lines.push("    “{lead_in}...")
+      last_count = played.turn(edit replies, word.name, last_count + 1, 8) else break
+      is_guest_speaking = true
+    } else if guests.all.any(guest => line == "    “{guest.farewell}") {
+      _ = played.turn(edit replies, word.name, 1, 5) else break
+      is_guest_speaking = true
+    }
+  }
+
+  played
+}
