@@ -45,6 +45,24 @@ fn print_visit(edit visitors: Book, word: Word?) uses Console.print {
 }
 
 fn play_visit(edit visitors: Book, word: Word?, edit input: io.Reader) {
+  // The guest who was admitted is the one who's played, and is recorded with the fate that they
+  // met.
+  claim before play.perform(script, forbidden, _) {
+    last Book.admit(_, _) returned arrival
+      and script == arrival.script
+      and forbidden == arrival.word
+  }
+
+  claim before Book.record(_, recorded, fate) {
+    last Book.admit(_, _) returned arrival
+      and recorded == arrival
+      and last play.perform(_, _, _) returned met
+      and fate == met
+  }
+
+  claim Book.admit.calls.size == 1 and play.perform.calls.size == 1
+  claim Book.record.calls.size == if succeeds { 1 } else { 0 }
+
   arrival = visitors.admit(word)
   Console.print(arrival.heading().join("\n"))
   fate = play.perform(arrival.script, arrival.word, edit input)
@@ -61,6 +79,9 @@ fn answer(asked: Request, edit input: io.Reader)
   claim if asked is :book(size, _) {
     print_visit.calls.size == size and Console.print.calls.size == 2 * size + 2
   }
+
+  claim if succeeds and asked is :play(_, _) { play_visit.calls.size == 1 }
+  claim if succeeds and asked is :play_book(size, _) { play_visit.calls.size == size }
 
   claim before open_book(given) {
     asked is :poem(_, seed) | :book(_, seed) | :play(_, seed) | :play_book(_, seed)
@@ -89,7 +110,9 @@ fn answer(asked: Request, edit input: io.Reader)
     }
     :play_book(size, seed) => {
       var visitors = open_book(seed)
-      for _ in 0..size {
+      for done in 0..size {
+        invariant play_visit.calls.size == done
+
         play_visit(edit visitors, none, edit input)
         Console.print(divider)
       }

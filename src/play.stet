@@ -31,13 +31,38 @@ fn words(count: Int) -> LogLine {
 }
 
 fn read_reply(edit input: io.Reader) -> Text {
+  claim if succeeds {
+    io.Reader.read_line.calls.size == 1
+      and any io.Reader.read_line(_, _) returned some(line) { result == line.utf8_lossy() }
+  }
+
   line = input.read_line() else fail Unfinished {}
   reply = line.utf8_lossy()
   if reply.trim().equals_no_case_ascii("quit") { fail Unfinished {} }
   reply
 }
 
+spec fn has_typed(word: Str) -> Bool {
+  any read_reply(_) returned reply { trap.spells_out(reply.bytes, word.bytes) }
+}
+
 fn take_turn(edit input: io.Reader, word: Str, needed: Int) -> Turn {
+  claim if succeeds { (result is :fatal(_)) == has_typed(word) }
+  claim if fails { not has_typed(word) }
+  claim if succeeds and result is :fatal(cut) and trap.is_plain_word(word) {
+    last read_reply(_) returned reply
+      and trap.breaks_off_at_word(cut.bytes, reply.bytes, word.bytes)
+  }
+
+  // The first reply that's long enough is accepted, and no other.
+  claim if succeeds and result is :accepted(accepted) {
+    last read_reply(_) returned reply and reply == accepted and word_count(reply) >= needed
+  }
+
+  claim before read_reply(_) {
+    not has_typed(word) and every read_reply(_) returned reply { word_count(reply) < needed }
+  }
+
   prompt(needed)
   loop {
     reply = read_reply(edit input)
@@ -47,7 +72,20 @@ fn take_turn(edit input: io.Reader, word: Str, needed: Int) -> Turn {
   }
 }
 
-pub fn perform(script: Script, word: Str, edit input: io.Reader) -> Fate {
+pub fn perform(script: Script, word: Str, edit input: io.Reader) -> Fate
+    uses Console.print, Stdin, files.read, Terminal, Log {
+  claim never uses Stdin except [read_reply]
+
+  // The player is eaten just when they've typed the word, and can't get out of it by quitting.
+  claim if succeeds { (result is :eaten) == has_typed(word) } else { not has_typed(word) }
+  claim before read_reply(_) { not has_typed(word) }
+  claim if succeeds and result is :eaten {
+    last Console.print(line) returned _ and line == "“Two.”"
+  }
+
+  // A survivor has had every turn.
+  claim if succeeds and result is :escaped { take_turn.calls.size == script.gaps.size }
+
   var shown = 0, swerve_words = first_swerve_words
   for gap in script.gaps {
     print_lines(script.lines[shown..gap.start])
