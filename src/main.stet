@@ -110,9 +110,7 @@ fn answer(asked: Request, edit input: io.Reader)
     }
     :play_book(size, seed) => {
       var visitors = open_book(seed)
-      for done in 0..size {
-        invariant play_visit.calls.size == done
-
+      for _ in 0..size {
         play_visit(edit visitors, none, edit input)
         Console.print(divider)
       }
