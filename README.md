@@ -22,9 +22,29 @@ Build it with `stet build -o tmp/flytrap`. Then:
     tmp/flytrap poem tea seed 27   # about a chosen word, and the same each time
     tmp/flytrap book               # six visits, in which guests ask after earlier ones
     tmp/flytrap book 12            # as many as you like
+    tmp/flytrap play               # you take the guest's part; also "play tea"
+    tmp/flytrap play book 3        # you take each guest's part in turn
     tmp/flytrap help               # lists the requests and the words
 
 Each poem or book begins with its seed. Add that to the same request to see it again.
+
+## Playing the guest
+A played visit has the verse that `poem` or `book` gives with that seed, but you type each swerve,
+and the second line of any goodbye. Each reply is one line of standard input.
+
+    “Do stay, it's very nearly three.”
+        “I'd love a cup of...
+            InsTEAd—”
+    “Two.”
+
+- Your first swerve needs two words, and each later one more than the last. A goodbye needs one. If
+  a reply is too short, standard error says so, and you try again.
+- The trap hears every reply, even one that's too short. Spell out the word, even inside a longer
+  one, and you're eaten. If you never do, you get away.
+- Rhyme, metre and repeated lines in your replies are your own affair. Nothing checks them.
+- In a book, the count of words starts afresh for each guest. Later guests and the register go by
+  what happened in play, so once a fate differs from the unplayed book's, the verse may too.
+- "quit", or the end of the input, leaves the visit unfinished, and the program exits with 1.
 
 ## What's proved, and what's tested
 **Proved,** for every seed and whatever the verse says, of calls that return:
@@ -32,11 +52,17 @@ Each poem or book begins with its seed. Add that to the same request to see it a
   or more, in any capitals and even inside longer words. Then the lines before the second saying are
   intact, its own line breaks off with a dash at the end of the word that it's in, and only “Two.”
   follows. Otherwise the script is left whole.
-- **The poem** (src/poem.stet). An eaten guest's poem ends in just that way. A survivor's has the
+- **An unplayed poem** (src/poem.stet, src/book.stet). An eaten guest's poem ends in just that way. A survivor's has the
   word at most once, and runs on to the guest's getaway.
-- **The page** (src/book.stet, src/main.stet). Each poem is printed whole under its heading, and is
+- **An unplayed page** (src/book.stet, src/main.stet). Each poem is printed whole under its heading, and is
   fair by the word and the fate that the book records. A request prints as many poems as it asked
   for. The trap doesn't hear the heading, so it's only tested that the word isn't there.
+- **A played visit** (src/play.stet, src/trap.stet). You're eaten exactly when a reply in that visit
+  spells out the word, however short it is. Then nothing more is read for that visit, and its last
+  line is “Two.” The trap cuts the reply off at the end of the letters around its first saying.
+  That it's printed so, and with the right capitals, is only tested.
+- **A played book** (src/main.stet, src/book.stet). If you finish it, you've played as many guests as
+  you asked for. Each is recorded with the fate that they met in play, and no fate is rewritten.
 - **Who is asked after** (src/book.stet). It's one of the last three guests, and never the same one
   twice. For the second guest it's the first. The poem is given that guest and their recorded fate.
   That it then asks, and in fitting words, is only tested.
@@ -44,7 +70,8 @@ Each poem or book begins with its seed. Add that to the same request to see it a
   That the poem has them all in that order, each with a swerve from its own stage, is only tested.
 - **The seed** that's printed is the one that the book is opened with, and is yours if you gave one.
   The compiler checks that the verse can't depend on the clock, fresh random numbers or anything
-  else outside.
+  else outside, apart from a play's standard input. A play also asks whether that's a terminal, and
+  it's only tested that the verse is the same if so.
 
 **Checked when a word is defined:** it's made of letters alone. The proof of where a line breaks off
 relies on that.
@@ -61,6 +88,10 @@ relies on that.
 - That about half of the guests are eaten, and that most later ones ask after someone. Both are
   counted over 400 books.
 - That names and words don't come round early, and what the headings and the register say.
+- The rest of a play, mostly against a plain model (src/player.tests): that it has the unplayed
+  verse, how many words each reply needs, how replies are laid out, and stopping. In a play the trap
+  only listens to you, so it relies on the tests above that the verse itself says the word just once.
+- That `book` prints what it did before there was `play`, by a checksum of 2,000 poems.
 - Reading a request, passing on its word, and refusing a bad one.
 
 ## Adding verse
@@ -68,4 +99,5 @@ The words are in src/words/, and src/verse.stet says what each needs. The rest o
 src/guests.stet, src/manners.stet and src/narration.stet. The tests name any line that doesn't scan,
 doesn't rhyme or has a forbidden word hidden in it, and any word that the lists lack. A new question
 about a survivor, or a new sulk, also needs a telling phrase in src/narration.tests or
-src/manners.tests.
+src/manners.tests. An edit to the verse changes what seeds give, so renew the transcripts in
+test/golden/ and the checksum in test/run.sh.

@@ -25,7 +25,7 @@ pub type Arrival { pub readonly script: Script, pub readonly word: Text, generat
 
 pub type Book { dealer: Dealer, entries: List<Entry> = [], generations: Map<Text, Int> = Map() }
 
-// A book uses no ports, so nothing but its seed and the chosen words can change its verse.
+// A book uses no ports, so only its seed, the chosen words and recorded fates can change its verse.
 pub fn Book.new(seed: Int) -> Book uses nothing { Book { dealer: Dealer(seed) } }
 
 fn full_name(guest: Guest, generation: Int) -> Text {
