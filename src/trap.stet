@@ -70,7 +70,13 @@ pub spec fn is_fair(lines: [Text], word: [u8], fate: Fate) -> Bool {
 fn hears(line: [u8], word: [u8], start: Size) -> Bool {
   claim result == is_said_at(line, word, start)
 
-  start + word.size <= line.size and line[start..start + word.size].equals_no_case_ascii(word)
+  // This runs for every byte of a poem, where a call to `equals_no_case_ascii` costs too much.
+  if start + word.size > line.size { return false }
+  for i, letter in word {
+    if line[start + i].lower_ascii() != letter.lower_ascii() { return false }
+  }
+
+  true
 }
 
 fn second_saying(script: [Text], word: [u8]) -> Place? {
