@@ -15,13 +15,14 @@
 3. The guest is the first to say the word, and the plant answers with “One.”
 4. Every setup really rhymes with the word and scans, so that I hear the word coming. It may rely on
    either of two ways to say a word.
-5. A guest's swerves never grow calmer, and no poem repeats a line. When I play, each swerve has more
-   words than the last, and the rhyme, metre and repeats of my replies are my own affair.
-6. A guest only asks after someone who came earlier, and both the question and the plant's answer fit
-   what became of them. So does the register. For a guest that I played, that's what happened in play.
+5. A guest's swerves never grow calmer, and no poem repeats a line. When I play, each swerve has
+   more words than the last, and the rhyme, metre and repeats of my replies are my own affair.
+6. A guest only asks after someone who came earlier, and both the question and the plant's answer
+   fit what became of them. So does the register. For a guest that I played, that's what happened in
+   play.
 7. The same request with the same seed, and the same replies if I play, gives me the same verse.
-8. When I play, I'm eaten exactly when something that I typed in that visit spells out the word, even
-   a reply that's too short, and at that very place.
+8. When I play, I'm eaten exactly when something that I typed in that visit spells out the word,
+   even a reply that's too short, and at that very place.
 9. Apart from my replies and where they lead, a played visit has the verse of the unplayed one with
    that seed. In a book that lasts while every earlier fate is as in the unplayed book.
 
@@ -41,8 +42,8 @@
 - A seed gives the same verse only until the verse itself is edited.
 - A request that's refused gets one line on standard error. On the command line the exit code is then
   2. On standard input the program goes on to the next line, and still exits with 0.
-- The blanks in a reply are spaces, tabs, carriage returns and form feeds. A no-break space isn't one.
-  Bytes that aren't UTF-8 are printed as "�".
+- The blanks in a reply are spaces, tabs, carriage returns and form feeds. A no-break space isn't
+  one. Bytes that aren't UTF-8 are printed as "�".
 - A reply is wrapped at 48 characters, counting its closing marks but not its indent. Every row of a
   goodbye is set in by five spaces.
 - "quit" stops a play even with blanks around it. "exit" is an ordinary reply.

@@ -52,17 +52,17 @@ and the second line of any goodbye. Each reply is one line of standard input.
   or more, in any capitals and even inside longer words. Then the lines before the second saying are
   intact, its own line breaks off with a dash at the end of the word that it's in, and only “Two.”
   follows. Otherwise the script is left whole.
-- **An unplayed poem** (src/poem.stet, src/book.stet). An eaten guest's poem ends in just that way. A survivor's has the
-  word at most once, and runs on to the guest's getaway.
-- **An unplayed page** (src/book.stet, src/main.stet). Each poem is printed whole under its heading, and is
-  fair by the word and the fate that the book records. A request prints as many poems as it asked
-  for. The trap doesn't hear the heading, so it's only tested that the word isn't there.
+- **An unplayed poem** (src/poem.stet, src/book.stet). An eaten guest's poem ends in just that way.
+  A survivor's has the word at most once, and runs on to the guest's getaway.
+- **An unplayed page** (src/book.stet, src/main.stet). Each poem is printed whole under its heading,
+  and is fair by the word and the fate that the book records. A request prints as many poems as it
+  asked for. The trap doesn't hear the heading, so it's only tested that the word isn't there.
 - **A played visit** (src/play.stet, src/trap.stet). You're eaten exactly when a reply in that visit
   spells out the word, however short it is. Then nothing more is read for that visit, and its last
   line is “Two.” The trap cuts the reply off at the end of the letters around its first saying.
   That it's printed so, and with the right capitals, is only tested.
-- **A played book** (src/main.stet, src/book.stet). If you finish it, you've played as many guests as
-  you asked for. Each is recorded with the fate that they met in play, and no fate is rewritten.
+- **A played book** (src/main.stet, src/book.stet). If you finish it, you've played as many guests
+  as you asked for. Each is recorded with the fate that they met in play, and no fate is rewritten.
 - **Who is asked after** (src/book.stet). It's one of the last three guests, and never the same one
   twice. For the second guest it's the first. The poem is given that guest and their recorded fate.
   That it then asks, and in fitting words, is only tested.
@@ -90,7 +90,8 @@ relies on that.
 - That names and words don't come round early, and what the headings and the register say.
 - The rest of a play, mostly against a plain model (src/player.tests): that it has the unplayed
   verse, how many words each reply needs, how replies are laid out, and stopping. In a play the trap
-  only listens to you, so it relies on the tests above that the verse itself says the word just once.
+  only listens to you, so it relies on the tests above that the verse itself says the word just
+  once.
 - That `book` prints what it did before there was `play`, by a checksum of 2,000 poems.
 - Reading a request, passing on its word, and refusing a bad one.
 
