@@ -1,11 +1,13 @@
 # Notes
 
 ## Open questions about the spec
-- **What's in capitals when one run of letters in a reply spells the word twice?** Here both sayings
-  are, so "teatea" becomes `TEATEA—”`. The alternative is to mark only the first, which is the one
-  that shuts the trap.
-- **Is a fatal reply wrapped before it's cut off, or after?** Here it's after, so the dash counts
-  towards the width of a row and what's never printed doesn't.
+- **How is the plant greeted when its name hides the visit's word, as Oscar hides "car"?** The
+  ticket wants “Hello, Oscar.” and the rest unchanged. But that would be the first saying, with no
+  “One.”, and the trap would have to shut on the guest's next, against rules 1, 3 and 8. So in just
+  those visits the guest says “Hello.” Other visits and the register have the name. The alternative
+  is to refuse such names, Penelope and Catherine among them.
+- **Is `poem called Audrey seed x` a name or a bad seed?** Here it's a name, since "The Seed Eater"
+  is one. After `called`, a last word that a name could have is never taken for a seed's number.
 
 ## Rules that must always hold
 1. The trap shuts when the word is said a second time, even inside a longer word, and at no other
@@ -20,32 +22,44 @@
 6. A guest only asks after someone who came earlier, and both the question and the plant's answer
    fit what became of them. So does the register. For a guest that I played, that's what happened in
    play.
-7. The same request with the same seed, and the same replies if I play, gives me the same verse.
+7. The same request with the same name and seed, and the same replies if I play, gives me the same
+   verse.
 8. When I play, I'm eaten exactly when something that I typed in that visit spells out the word,
    even a reply that's too short, and at that very place.
 9. Apart from my replies and where they lead, a played visit has the verse of the unplayed one with
    that seed. In a book that lasts while every earlier fate is as in the unplayed book.
+10. Naming the plant adds a greeting to each visit, and puts the name on the register. The rest is
+    what that request and seed print without a name.
 
 ## Other rules that a user would notice
 - The forbidden word is printed in capitals wherever it's said, as in "tRAIN". The guest gets to
-  finish the longer word before the trap shuts.
+  finish the longer word before the trap shuts. If a reply's fatal word has it twice, both are in
+  capitals, so "teatea" becomes `TEATEA—”`.
 - Setups are four iambs long, in a southern English accent. A guest's swerves lose the metre as they
   worsen, and at the very worst the rhyme, on purpose.
 - About half of the guests that aren't played are eaten.
 - No guest comes twice in a book's first twelve poems, and no word in its first ten. After that a
   name returns on a relative, as "Mister Bagshaw No. 2". A question about a relative has only the
   name, and the narrator adds that it's the latest who is meant.
-- A book's second guest always asks after the first. Most later ones ask after one of the last three,
-  and nobody is asked after twice.
+- A book's second guest always asks after the first. Most later ones ask after one of the last
+  three, and nobody is asked after twice.
 - A book is one day, so the mayfly may be asked after like any other survivor.
-- A book ends with a register of its guests. The plant does the totals, so above two they're "plenty".
+- A book ends with a register of its guests. The plant does the totals, so above two they're
+  "plenty".
+- The plant's name is all that follows the first `called`, up to any seed. It has one to three words
+  of the letters a to z, hyphens and apostrophes ('), and needn't have a letter. It's printed as
+  typed, with one space between words, and so has at most 24 characters.
+- An empty line is a `poem`, so `called Audrey` is a request by itself. `help` and `quit` take no
+  name.
+- The greeting comes between the guest's arrival and the plant's welcome, and needn't rhyme or scan.
+- A named register is headed with the name in capitals and then 'S, even after an S.
 - A seed gives the same verse only until the verse itself is edited.
-- A request that's refused gets one line on standard error. On the command line the exit code is then
-  2. On standard input the program goes on to the next line, and still exits with 0.
+- A request that's refused gets one line on standard error. On the command line the exit code is
+  then 2. On standard input the program goes on to the next line, and still exits with 0.
 - The blanks in a reply are spaces, tabs, carriage returns and form feeds. A no-break space isn't
   one. Bytes that aren't UTF-8 are printed as "�".
 - A reply is wrapped at 48 characters, counting its closing marks but not its indent. Every row of a
-  goodbye is set in by five spaces.
+  goodbye is set in by five spaces. A fatal reply is cut off before it's wrapped.
 - "quit" stops a play even with blanks around it. "exit" is an ordinary reply.
 - The number of words needed is given when standard input is a terminal, once for each swerve or
   goodbye.
