@@ -2,6 +2,7 @@
 import unicode
 import ./dealer { Dealer }
 import ./guests { Guest }
+import ./plant { Name }
 import ./poem { Predecessor, Script }
 import ./trap { Fate }
 import ./verse { Word }
@@ -23,10 +24,20 @@ type Entry {
 // A guest who has been let in, and whose fate isn't known yet.
 pub type Arrival { pub readonly script: Script, pub readonly word: Text, generation: Int }
 
-pub type Book { dealer: Dealer, entries: List<Entry> = [], generations: Map<Text, Int> = Map() }
+pub type Book {
+  plant_name: Name?,
+  dealer: Dealer,
+  entries: List<Entry> = [],
+  generations: Map<Text, Int> = Map(),
+}
 
-// A book uses no ports, so only its seed, the chosen words and recorded fates can change its verse.
-pub fn Book.new(seed: Int) -> Book uses nothing { Book { dealer: Dealer(seed) } }
+// A book uses no ports, so only its seed, the plant's name, the chosen words and recorded fates can
+// change its verse.
+pub fn Book.new(seed: Int, plant_name: Name? = none) -> Book uses nothing {
+  from constants
+
+  Book { plant_name, dealer: Dealer(seed) }
+}
 
 fn full_name(guest: Guest, generation: Int) -> Text {
   if generation == 1 { guest.name } else { "{guest.name} No. {generation}" }
@@ -92,7 +103,7 @@ pub fn Book.admit(edit self, chosen_word: Word?) -> Arrival uses nothing {
 
   // The arrival has the whole script, and anyone whom it asks after is newly marked in the
   // register.
-  claim any poem.compose(_, guest, word, asks_after) returned script {
+  claim any poem.compose(_, guest, word, asks_after, _) returned script {
     result.script == script
       and script.guest == guest
       and result.word == word.name
@@ -106,12 +117,12 @@ pub fn Book.admit(edit self, chosen_word: Word?) -> Arrival uses nothing {
   }
 
   // The second guest's poem is always given someone to ask after.
-  claim before poem.compose(_, _, _, asks_after) {
+  claim before poem.compose(_, _, _, asks_after, _) {
     if old @entries is [first] and not first.was_asked_after { asks_after is not none }
   }
 
   // The guest asks after whoever was chosen.
-  claim before poem.compose(_, _, _, asks_after) {
+  claim before poem.compose(_, _, _, asks_after, _) {
     last Book.choose_predecessor(_) returned chosen and asks_after == chosen
   }
 
@@ -121,7 +132,7 @@ pub fn Book.admit(edit self, chosen_word: Word?) -> Arrival uses nothing {
   dealt_word = @dealer.deal(words.all)
   word = chosen_word else dealt_word
   asks_after = @choose_predecessor()
-  script = poem.compose(edit @dealer, guest, word, asks_after)
+  script = poem.compose(edit @dealer, guest, word, asks_after, @plant_name)
 
   edit generation = @generations.get_or_insert(guest.name, 0)
   generation += 1
@@ -195,6 +206,7 @@ fn Book.tally(self, fate: Fate) -> Str {
 }
 
 pub fn Book.register(self) -> Text uses nothing {
+  owner = if @plant_name is some(name) { "{name.text.upper_ascii()}'S" } else { "THE" }
   rows = unicode.format_table(@entries.map(entry => entry.row()), [])
-  "THE VISITORS' BOOK\n\n{rows}\nLeft: {@tally(:escaped)}. Stayed: {@tally(:eaten)}."
+  "{owner} VISITORS' BOOK\n\n{rows}\nLeft: {@tally(:escaped)}. Stayed: {@tally(:eaten)}."
 }

@@ -130,3 +130,21 @@ test "a question about a relative isn't taken for one about the first of that na
   expect pages[13].contains("Did Nanny Bumble lunch with you?")
   expect pages[13].contains("not the first to bear the name")
 }
+
+test "a name adds a greeting to each page, heads the register, and changes nothing else" (
+  seed: Int,
+  size: BookSize,
+) {
+  typed = each("Audrey II", "jaws", "Oscar O'Steam-Train")
+  var named = Book(seed, Name(typed.words().list())), unnamed = Book(seed)
+  for _ in 0..size {
+    var expected = unnamed.next_page(none)
+    word = word_on(expected)
+    greeting = if typed.lower_ascii().contains(word) { "Hello." } else { "Hello, {typed}." }
+    expected.insert(7, "    “{greeting}”")
+    expect named.next_page(none) == expected
+    _ = expect_fair_poem(expected, word)
+  }
+
+  expect named.register() == "{typed.upper_ascii()}'S" + unnamed.register().trim_prefix("THE")
+}

@@ -25,7 +25,7 @@ claim never uses Book.record except [Book.next_page, play_visit]
 
 // Prints the seed, so that the user can ask for the same verse again.
 fn open_book(chosen_seed: Int?) -> Book {
-  claim any Book.new(seed) returned opened {
+  claim any Book.new(seed, _) returned opened {
     identical(result, opened)
       and io.printed() == "[seed {seed}]\n\n".bytes
       and (chosen_seed is none or chosen_seed == seed)

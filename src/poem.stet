@@ -4,6 +4,7 @@ import ./duel
 import ./guests { Guest }
 import ./manners { Manner }
 import ./narration
+import ./plant { Name }
 import ./trap
 import ./verse { Couplet, Word }
 
@@ -39,6 +40,13 @@ fn Script.add_speech(edit self, couplets: [Couplet]) {
     closing = if i == couplets.size - 1 { "”" } else { "" }
     @add(("{verse.guest_indent}{opening}{first}", "{verse.guest_indent} {second}{closing}"))
   }
+}
+
+// A name may hide the word, as "Oscar" hides "car". The guest then leaves it out, or it would be a
+// saying that the plant never counted.
+fn greeting(plant_name: Name, word: Str) -> Text {
+  by_name = "{verse.guest_indent}“Hello, {plant_name.text}.”"
+  if trap.would_hear(by_name, word) { "{verse.guest_indent}“Hello.”" } else { by_name }
 }
 
 fn Script.add_enquiry(edit self, edit dealer: Dealer, manner: Manner, earlier: Predecessor) {
@@ -103,13 +111,20 @@ pub spec fn ends_with_getaway(lines: [Text], guest: Guest) -> Bool {
     and lines[lines.size - 1] == guest.fill_in(guest.getaway.1)
 }
 
-pub fn compose(edit dealer: Dealer, guest: Guest, word: Word, asks_after: Predecessor?) -> Script {
+pub fn compose(
+  edit dealer: Dealer,
+  guest: Guest,
+  word: Word,
+  asks_after: Predecessor?,
+  plant_name: Name? = none,
+) -> Script {
   from guest
   claim result.guest == guest and ends_with_getaway(result.lines, guest)
 
   manner = dealer.deal(manners.all)
   var script = Script { guest }
   script.add_lines(guest.arrival)
+  if plant_name is some(name) { script.lines.push(greeting(name, word.name)) }
   script.add(dealer.deal(manner.welcomes))
   if asks_after is some(earlier) { script.add_enquiry(edit dealer, manner, earlier) }
 

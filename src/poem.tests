@@ -43,3 +43,21 @@ test "a guest asks after a predecessor by name, and question and answer both fit
     }
   }
 }
+
+test "a guest leaves out a name that hides the word, and the poem is as fair as ever" {
+  var dealer = Dealer(1)
+  for word in words.all {
+    for typed in [word.name, word.name.upper_ascii(), "Os{word}y", "Sir {word}-{word}"] {
+      name = Name(typed.words().list())
+      guest = dealer.deal(guests.all)
+      poem = trap.listen(compose(edit dealer, guest, word, none, name).lines, word.name)
+      expect poem.lines[4] == "    “Hello.”"
+      expect expect_fair_poem(poem.lines, word.name) == (poem.fate is :eaten)
+    }
+  }
+}
+
+test "a name that doesn't quite spell the word is said in full" {
+  typed = each("Oscar", "Te a", "Te-a", "T'ea", "Tee", "Two")
+  expect greeting(Name(typed.words().list()), "tea") == "    “Hello, {typed}.”"
+}

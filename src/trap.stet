@@ -192,6 +192,8 @@ fn first_saying(line: [u8], word: [u8]) -> Size? {
   none
 }
 
+pub fn would_hear(line: Str, word: Str) -> Bool { first_saying(line.bytes, word.bytes) is not none }
+
 fn with_word_in_capitals(line: Str, word: [u8]) -> Text {
   claim result.size == line.size
   claim every i in 0..line.size { result[i] == line[i] or result[i] == line[i].upper_ascii() }
