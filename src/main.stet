@@ -6,6 +6,7 @@
 import io
 import system
 import ./book { Book }
+import ./plant { Name }
 import ./play
 import ./poem
 import ./request { Refusal, Request }
@@ -24,7 +25,7 @@ claim never uses Book.admit except [Book.next_page, play_visit]
 claim never uses Book.record except [Book.next_page, play_visit]
 
 // Prints the seed, so that the user can ask for the same verse again.
-fn open_book(chosen_seed: Int?) -> Book {
+fn open_book(chosen_seed: Int?, plant_name: Name?) -> Book {
   claim any Book.new(seed, _) returned opened {
     identical(result, opened)
       and io.printed() == "[seed {seed}]\n\n".bytes
@@ -33,7 +34,7 @@ fn open_book(chosen_seed: Int?) -> Book {
 
   seed = chosen_seed else Random.below(fresh_seeds)
   Console.print("[seed {seed}]\n")
-  Book(seed)
+  Book(seed, plant_name)
 }
 
 fn print_visit(edit visitors: Book, word: Word?) uses Console.print {
@@ -72,29 +73,29 @@ fn play_visit(edit visitors: Book, word: Word?, edit input: io.Reader) {
 fn answer(asked: Request, edit input: io.Reader)
     uses Console.print, Random, Stdin, files.read, Terminal, Log {
   // Besides its poems, an answer has only the seed, and in a book the dividers and the register.
-  claim if asked is :poem(_, _) {
+  claim if asked is :poem(_, _, _) {
     print_visit.calls.size == 1 and Console.print.calls.size == 2
   }
 
-  claim if asked is :book(size, _) {
+  claim if asked is :book(size, _, _) {
     print_visit.calls.size == size and Console.print.calls.size == 2 * size + 2
   }
 
-  claim if succeeds and asked is :play(_, _) { play_visit.calls.size == 1 }
-  claim if succeeds and asked is :play_book(size, _) { play_visit.calls.size == size }
+  claim if succeeds and asked is :play(_, _, _) { play_visit.calls.size == 1 }
+  claim if succeeds and asked is :play_book(size, _, _) { play_visit.calls.size == size }
 
-  claim before open_book(given) {
-    asked is :poem(_, seed) | :book(_, seed) | :play(_, seed) | :play_book(_, seed)
+  claim before open_book(given, _) {
+    asked is :poem(_, _, seed) | :book(_, _, seed) | :play(_, _, seed) | :play_book(_, _, seed)
       and given == seed
   }
 
   match asked {
-    :poem(word, seed) => {
-      var visitors = open_book(seed)
+    :poem(word, name, seed) => {
+      var visitors = open_book(seed, name)
       print_visit(edit visitors, word)
     }
-    :book(size, seed) => {
-      var visitors = open_book(seed)
+    :book(size, name, seed) => {
+      var visitors = open_book(seed, name)
       for done in 0..size {
         invariant print_visit.calls.size == done and Console.print.calls.size == 2 * done + 1
 
@@ -104,12 +105,12 @@ fn answer(asked: Request, edit input: io.Reader)
 
       Console.print(visitors.register())
     }
-    :play(word, seed) => {
-      var visitors = open_book(seed)
+    :play(word, name, seed) => {
+      var visitors = open_book(seed, name)
       play_visit(edit visitors, word, edit input)
     }
-    :play_book(size, seed) => {
-      var visitors = open_book(seed)
+    :play_book(size, name, seed) => {
+      var visitors = open_book(seed, name)
       for _ in 0..size {
         play_visit(edit visitors, none, edit input)
         Console.print(divider)

@@ -80,7 +80,8 @@ test "help, and a refusal" with scenarios {
 
 test "a refusal is one line, whatever was typed" with scenarios {
   with_tool(() => {
-    request = each("'a\nb'", "poem 'a\u{1b}[2J'", "book 0", "poem seed x")
+    request =
+      each("'a\nb'", "poem 'a\u{1b}[2J'", "book 0", "poem seed x", "poem called 'a\u{1b}[2J'")
     run = run_command(request)
     expect run.exit_code == 2 and run.stdout == "" and run.stderr.ends_with("\n")
     expect run.stderr.bytes.count(byte => byte < 32) == 1

@@ -1,18 +1,24 @@
-// What a user can ask for, in a line such as "poem tea seed 7".
+// What a user can ask for, in a line such as "poem tea called Audrey seed 7".
+import ./plant { BadName, Name }
 import ./verse { Word }
 import ./words
 
 pub type GuestCount = Int where it >= 1
 
 pub type Request =
-  | poem(word: Word?, seed: Int?)
-  | book(size: GuestCount, seed: Int?)
-  | play(word: Word?, seed: Int?)
-  | play_book(size: GuestCount, seed: Int?)
+  | poem(word: Word?, name: Name?, seed: Int?)
+  | book(size: GuestCount, name: Name?, seed: Int?)
+  | play(word: Word?, name: Name?, seed: Int?)
+  | play_book(size: GuestCount, name: Name?, seed: Int?)
   | help
   | quit
 
-pub type Refusal = unknown_request(Text) | unknown_word(Text) | bad_size(Text) | bad_seed(Text)
+pub type Refusal =
+  | unknown_request(Text)
+  | unknown_word(Text)
+  | bad_size(Text)
+  | bad_seed(Text)
+  | bad_name(BadName)
 
 const usual_book_size = 6
 
@@ -23,6 +29,7 @@ pub Refusal is Shown {
       :unknown_word(word) => "I have no rhymes for “{word}”. Try {word_list()}."
       :bad_size(size) => "A book has {up_from(1)} guests, and “{size}” won't do."
       :bad_seed(seed) => "A seed is a whole number {up_from(Int.min_value())}, and “{seed}” isn't."
+      :bad_name(reason) => reason.text()
     }
   }
 }
@@ -44,7 +51,8 @@ pub fn help() -> Text {
     play book N  the same, with N guests
     help         this list
     quit         leave while you can
-    Add “seed N” to a request to get the same verse each time.
+    Add “called NAME” to a poem, a book or a play to name the plant.
+    Add “seed N” at the very end to get the same verse each time.
     """
 }
 
@@ -62,9 +70,22 @@ fn parse_size(digits: Str) -> GuestCount {
 // Takes a final "seed N" off a request.
 fn take_seed(edit parts: List<Str>) -> Int? {
   ["seed", digits] = parts.last_items(2) else return none
+
+  // A name may end as "The Seed Eater" does.
+  if parts[..parts.size - 2].has("called") and plant.is_name_word(digits) { return none }
+
   seed = digits.to_int() else fail Refusal.bad_seed(digits)
   parts.truncate(parts.size - 2)
   seed
+}
+
+// Takes "called NAME" off a request. The parts are in lower case, so the name comes from the line.
+fn take_name(edit parts: List<Str>, line: Str) -> Name? {
+  called = try parts.find("called")
+  typed = line.words().list()[called + 1..parts.size]
+  name = Name(typed) catch reason { fail Refusal.bad_name(reason) }
+  parts.truncate(called)
+  name
 }
 
 pub fn parse(line: Str) -> Request {
@@ -73,17 +94,18 @@ pub fn parse(line: Str) -> Request {
   lowered = line.lower_ascii()
   var parts = lowered.words().list()
   seed = take_seed(edit parts)
+  name = take_name(edit parts, line)
   match parts {
-    [] | ["poem"] => :poem(none, seed)
-    ["poem", name] => :poem(find_word(name), seed)
-    ["book"] => :book(usual_book_size, seed)
-    ["book", size] => :book(parse_size(size), seed)
-    ["play"] => :play(none, seed)
-    ["play", "book"] => :play_book(usual_book_size, seed)
-    ["play", "book", size] => :play_book(parse_size(size), seed)
-    ["play", name] => :play(find_word(name), seed)
-    ["help" | "--help" | "-h"] => :help
-    ["quit" | "exit"] => :quit
+    [] | ["poem"] => :poem(none, name, seed)
+    ["poem", word] => :poem(find_word(word), name, seed)
+    ["book"] => :book(usual_book_size, name, seed)
+    ["book", size] => :book(parse_size(size), name, seed)
+    ["play"] => :play(none, name, seed)
+    ["play", "book"] => :play_book(usual_book_size, name, seed)
+    ["play", "book", size] => :play_book(parse_size(size), name, seed)
+    ["play", word] => :play(find_word(word), name, seed)
+    ["help" | "--help" | "-h"] if name is none => :help
+    ["quit" | "exit"] if name is none => :quit
     else => fail Refusal.unknown_request(line.trim())
   }
 }

@@ -1,7 +1,7 @@
 test "a poem may have a word and a seed, in any capitals" {
-  expect parse(each("poem", "", "  ")) is :poem(none, none)
-  expect parse("poem seed -4") is :poem(none, some(-4))
-  expect parse("  Poem TEA  seed 7 ") is :poem(some(word), some(7)) and word.name == "tea"
+  expect parse(each("poem", "", "  ")) is :poem(none, none, none)
+  expect parse("poem seed -4") is :poem(none, none, some(-4))
+  expect parse("  Poem TEA  seed 7 ") is :poem(some(word), none, some(7)) and word.name == "tea"
 }
 
 test "a request that makes no sense is refused" {
@@ -13,8 +13,8 @@ test "a request that makes no sense is refused" {
 }
 
 test "a book has any number of guests from 1 up" {
-  expect parse("book") is :book(6, none)
-  expect parse("book 1 seed 2") is :book(1, some(2))
+  expect parse("book") is :book(6, none, none)
+  expect parse("book 1 seed 2") is :book(1, none, some(2))
   expect parse("book {each("0", "-1", "tea", "9223372036854775808")}") fails :bad_size(_)
 }
 
@@ -44,17 +44,49 @@ test "a number is taken just when it's within the limits that a refusal gives" (
 }
 
 test "play takes what poem does, and is refused in the same ways" {
-  expect parse("play") is :play(none, none)
-  expect parse(" Play TEA seed 7") is :play(some(word), some(7)) and word.name == "tea"
+  expect parse("play") is :play(none, none, none)
+  expect parse(" Play TEA seed 7") is :play(some(word), none, some(7)) and word.name == "tea"
   expect parse("play tea cake") fails :unknown_request("play tea cake")
   expect parse("play coffee") fails :unknown_word("coffee")
   expect parse("play seed x") fails :bad_seed("x")
 }
 
 test "play book takes what book does, and is refused in the same ways" {
-  expect parse("play book") is :play_book(6, none)
-  expect parse("play book seed 2") is :play_book(6, some(2))
-  expect parse("PLAY BOOK 1 seed 2") is :play_book(1, some(2))
+  expect parse("play book") is :play_book(6, none, none)
+  expect parse("play book seed 2") is :play_book(6, none, some(2))
+  expect parse("PLAY BOOK 1 seed 2") is :play_book(1, none, some(2))
   expect parse("play book {each("0", "-1", "tea", "9223372036854775808")}") fails :bad_size(_)
   expect parse("play book 2 3") fails :unknown_request("play book 2 3")
+}
+
+fn name_and_seed(line: Str) -> (Text?, Int?) {
+  asked = parse(line)
+  :poem(_, name, seed) | :book(_, name, seed) | :play(_, name, seed) | :play_book(_, name, seed) =
+    asked else panic("it's not a request for verse")
+  (name?.text, seed)
+}
+
+test "any poem, book or play may have a name, before any seed" {
+  form =
+    each("", "poem", "poem tea", "book", "book 3", "play", "play tea", "play book", "play book 3")
+  expect name_and_seed("{form} called Audrey II") == ("Audrey II", none)
+  expect name_and_seed("{form} CaLLed\tMcJaws  SEED -7 ") == ("McJaws", -7)
+  expect parse("{form} called") fails :bad_name(:missing)
+  expect parse("{form} called seed 5") fails :bad_name(:missing)
+}
+
+test "a name may have the words of a request in it" {
+  name =
+    each("Called", "called called", "Seed", "seed seed", "The Seed Eater", "book", "quit", "tea")
+  expect name_and_seed("play called {name}") == (name, none)
+  expect name_and_seed("play called {name} seed 1") == (name, 1)
+}
+
+test "the rest of a request with a name is refused as it is without" {
+  expect parse("poem orange called Bob") fails :unknown_word("orange")
+  expect parse("book 0 called Bob") fails :bad_size("0")
+  expect parse("poem called Bob seed {each("1.5", "7x", "9223372036854775808")}") fails :bad_seed(_)
+  expect parse("{each("sonnet", "help", "quit", "poem seed 1")} called Bob") fails :unknown_request(
+    _
+  )
 }
