@@ -51,3 +51,12 @@ test "$(grep -c '(stayed for dinner)$' out)" = 20000
 code=0
 "$PROGRAM" play seed 1 < . > out 2> err || code=$?
 test "$code" = 2
+
+# A name that hides one of the words is left out of just the visits that are about it. The greetings
+# and the register's heading are all that it changes in a very long book.
+"$PROGRAM" book 20000 seed 1 > unnamed
+"$PROGRAM" book 20000 called Oscar seed 1 > named
+about_car=$(grep -c '  car  ' unnamed)
+test "$(grep -c '^    “Hello\.”$' named)" = "$about_car"
+test "$(grep -c '^    “Hello, Oscar\.”$' named)" = $((20000 - about_car))
+sed "/^    “Hello/d; s/^OSCAR'S VISITORS'/THE VISITORS'/" named | cmp - unnamed
