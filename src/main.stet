@@ -26,8 +26,9 @@ claim never uses Book.record except [Book.next_page, play_visit]
 
 // Prints the seed, so that the user can ask for the same verse again.
 fn open_book(chosen_seed: Int?, plant_name: Name?) -> Book {
-  claim any Book.new(seed, _) returned opened {
+  claim any Book.new(seed, name) returned opened {
     identical(result, opened)
+      and name == plant_name
       and io.printed() == "[seed {seed}]\n\n".bytes
       and (chosen_seed is none or chosen_seed == seed)
   }
@@ -84,9 +85,13 @@ fn answer(asked: Request, edit input: io.Reader)
   claim if succeeds and asked is :play(_, _, _) { play_visit.calls.size == 1 }
   claim if succeeds and asked is :play_book(size, _, _) { play_visit.calls.size == size }
 
-  claim before open_book(given, _) {
-    asked is :poem(_, _, seed) | :book(_, _, seed) | :play(_, _, seed) | :play_book(_, _, seed)
+  claim before open_book(given, given_name) {
+    asked is :poem(_, name, seed)
+        | :book(_, name, seed)
+        | :play(_, name, seed)
+        | :play_book(_, name, seed)
       and given == seed
+      and given_name == name
   }
 
   match asked {

@@ -25,8 +25,16 @@ pub fn is_name_word(word: Str) -> Bool {
   word.bytes.all(byte => byte.is_letter() or byte is '-' | '\'')
 }
 
+spec fn is_fit_to_name(words: [Str]) -> Bool {
+  1 <= words.size <= 3 and words.join(" ").size <= 24 and every word in words {
+    every byte in word.bytes { byte is 'a'..='z' | 'A'..='Z' | '-' | '\'' }
+  }
+}
+
 pub fn Name.new(words: [Str]) -> Name {
   from constants
+  claim succeeds == is_fit_to_name(words)
+  claim if succeeds { result.text == words.join(" ") }
 
   if words.is_empty() { fail BadName.missing }
   if words.first_where(word => not is_name_word(word)) is some(word) {

@@ -45,6 +45,15 @@ fn Script.add_speech(edit self, couplets: [Couplet]) {
 // A name may hide the word, as "Oscar" hides "car". The guest then leaves it out, or it would be a
 // saying that the plant never counted.
 fn greeting(plant_name: Name, word: Str) -> Text {
+  spec in_full = "    “Hello, ".bytes + plant_name.text.bytes + ".”".bytes
+  claim result.bytes
+    == if trap.spells_out(in_full, word.bytes) { "    “Hello.”".bytes } else { in_full }
+
+  // No name can make a guest say the word.
+  claim if trap.spells_out(result.bytes, word.bytes) {
+    trap.spells_out("    “Hello.”".bytes, word.bytes)
+  }
+
   by_name = "{verse.guest_indent}“Hello, {plant_name.text}.”"
   if trap.would_hear(by_name, word) { "{verse.guest_indent}“Hello.”" } else { by_name }
 }
@@ -120,6 +129,9 @@ pub fn compose(
 ) -> Script {
   from guest
   claim result.guest == guest and ends_with_getaway(result.lines, guest)
+  claim if plant_name is some(name) {
+    result.lines.size > 4 and result.lines[4] == greeting(name, word.name)
+  }
 
   manner = dealer.deal(manners.all)
   var script = Script { guest }

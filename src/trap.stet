@@ -192,7 +192,11 @@ fn first_saying(line: [u8], word: [u8]) -> Size? {
   none
 }
 
-pub fn would_hear(line: Str, word: Str) -> Bool { first_saying(line.bytes, word.bytes) is not none }
+pub fn would_hear(line: Str, word: Str) -> Bool {
+  claim result == spells_out(line.bytes, word.bytes)
+
+  first_saying(line.bytes, word.bytes) is not none
+}
 
 fn with_word_in_capitals(line: Str, word: [u8]) -> Text {
   claim result.size == line.size
