@@ -24,9 +24,20 @@ Build it with `stet build -o tmp/flytrap`. Then:
     tmp/flytrap book 12            # as many as you like
     tmp/flytrap play               # you take the guest's part; also "play tea"
     tmp/flytrap play book 3        # you take each guest's part in turn
+    tmp/flytrap book called Audrey # any of those, about your own plant
     tmp/flytrap help               # lists the requests and the words
 
 Each poem or book begins with its seed. Add that to the same request to see it again.
+
+## Naming the plant
+Add `called NAME` to any poem, book or play, before any seed, as in
+`book 3 called Audrey II seed 7`. Each guest then says “Hello, Audrey II.” on arriving, and the
+register is AUDREY II'S VISITORS' BOOK. The rest of the verse is the same, and the name lasts for
+that request alone.
+
+- A name has one to three words and at most 24 characters, of the letters a to z in either case,
+  hyphens and apostrophes (').
+- If the name hides a visit's forbidden word, as Oscar hides "car", that guest only says “Hello.”
 
 ## Playing the guest
 A played visit has the verse that `poem` or `book` gives with that seed, but you type each swerve,
@@ -68,6 +79,11 @@ and the second line of any goodbye. Each reply is one line of standard input.
   That it then asks, and in fitting words, is only tested.
 - **The duel** (src/duel.stet). Its rounds are made in order, and never go back to a calmer stage.
   That the poem has them all in that order, each with a swerve from its own stage, is only tested.
+- **The plant's name** (src/plant.stet, src/poem.stet). Its words are taken exactly when they meet
+  the limits above, and are kept as given, with one space between them. A script that's given a name
+  has the greeting as its fifth line. That has the name unless it would then spell out the word, and
+  otherwise is “Hello.” That every visit is given the name, and that “Hello.” itself has none of the
+  words in it, is only tested.
 - **The seed** that's printed is the one that the book is opened with, and is yours if you gave one.
   The compiler checks that the verse can't depend on the clock, fresh random numbers or anything
   else outside, apart from a play's standard input. A play also asks whether that's a terminal, and
@@ -93,7 +109,8 @@ relies on that.
   only listens to you, so it relies on the tests above that the verse itself says the word just
   once.
 - That `book` prints what it did before there was `play`, by a checksum of 2,000 poems.
-- Reading a request, passing on its word, and refusing a bad one.
+- That a name changes nothing but the greetings and the register's heading.
+- Reading a request, finding its name, passing on its word, and refusing a bad one.
 
 ## Adding verse
 The words are in src/words/, and src/verse.stet says what each needs. The rest of the verse is in
