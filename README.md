@@ -58,36 +58,42 @@ and the second line of any goodbye. Each reply is one line of standard input.
 - "quit", or the end of the input, leaves the visit unfinished, and the program exits with 1.
 
 ## What's proved, and what's tested
-**Proved,** for every seed and whatever the verse says, of calls that return:
-- **The trap** (src/trap.stet). The guest is eaten exactly when the script spells the word out twice
-  or more, in any capitals and even inside longer words. Then the lines before the second saying are
-  intact, its own line breaks off with a dash at the end of the word that it's in, and only “Two.”
-  follows. Otherwise the script is left whole.
-- **An unplayed poem** (src/poem.stet, src/book.stet). An eaten guest's poem ends in just that way.
-  A survivor's has the word at most once, and runs on to the guest's getaway.
-- **An unplayed page** (src/book.stet, src/main.stet). Each poem is printed whole under its heading,
-  and is fair by the word and the fate that the book records. A request prints as many poems as it
-  asked for. The trap doesn't hear the heading, so it's only tested that the word isn't there.
+Each visit is first written out in full, as far as the guest's getaway. The trap then listens to it,
+or in a play to your replies, and may cut it short.
+
+**Proved,** for every seed and whatever the verse says:
+- **The trap** (src/trap.stet). An unplayed guest is eaten exactly when the visit spells the word
+  out a second time, in any capitals and even inside a longer word. That line breaks off with a dash
+  at the end of the word that it's in, and only “Two.” follows. The lines before it are intact.
+- **An unplayed poem or book** (src/poem.stet, src/book.stet, src/main.stet). You get as many poems
+  as you asked for, each printed just as the trap left it. A survivor's runs on to the getaway. The
+  book remembers each guest's true word and fate.
 - **A played visit** (src/play.stet, src/trap.stet). You're eaten exactly when a reply in that visit
-  spells out the word, however short it is. Then nothing more is read for that visit, and its last
-  line is “Two.” The trap cuts the reply off at the end of the letters around its first saying.
-  That it's printed so, and with the right capitals, is only tested.
+  spells out the word, however short it is. The reply is cut off after the first run of letters that
+  holds the word, nothing more is read for that visit, and the last line is “Two.” That the cut
+  reply is printed, and with the right capitals, is only tested.
 - **A played book** (src/main.stet, src/book.stet). If you finish it, you've played as many guests
-  as you asked for. Each is recorded with the fate that they met in play, and no fate is rewritten.
+  as you asked for. The book remembers the fate that each met in play, and never changes it.
 - **Who is asked after** (src/book.stet). It's one of the last three guests, and never the same one
-  twice. For the second guest it's the first. The poem is given that guest and their recorded fate.
-  That it then asks, and in fitting words, is only tested.
-- **The duel** (src/duel.stet). Its rounds are made in order, and never go back to a calmer stage.
-  That the poem has them all in that order, each with a swerve from its own stage, is only tested.
-- **The plant's name** (src/plant.stet, src/poem.stet). Its words are taken exactly when they meet
-  the limits above, and are kept as given, with one space between them. A script that's given a name
-  has the greeting as its fifth line. That has the name unless it would then spell out the word, and
-  otherwise is “Hello.” That every visit is given the name, and that “Hello.” itself has none of the
-  words in it, is only tested.
-- **The seed** that's printed is the one that the book is opened with, and is yours if you gave one.
-  The compiler checks that the verse can't depend on the clock, fresh random numbers or anything
-  else outside, apart from a play's standard input. A play also asks whether that's a terminal, and
-  it's only tested that the verse is the same if so.
+  twice. For the second guest it's the first. That the poem then asks, in words that fit their fate,
+  is only tested.
+- **The duel** (src/duel.stet). Its rounds are planned in order of desperation, and never go back to
+  a calmer one. That the printed swerves follow this plan is only tested.
+- **The plant's name** (src/plant.stet, src/poem.stet). A name is accepted exactly when it meets the
+  limits above, and is kept as typed, with one space between its words. A visit that's given the
+  name has the greeting as its fifth line: by name, or “Hello.” if the name would spell out the
+  word. That every visit is given the name is only tested.
+- **The seed** (src/main.stet, src/book.stet). The seed that's printed is the one that the poem or
+  book starts from, and is yours if you gave one. The code that writes a visit can't use the clock,
+  fresh random numbers or anything else outside. That the whole program repeats its verse for the
+  same request, seed and replies, at a terminal or not, is only tested.
+
+These proofs share three gaps:
+- They begin once a request has been read. Finding its word, size, name and seed, passing its word
+  on, and refusing a bad request are only tested.
+- They cover what the book remembers, and not what its register and headings say. That's only
+  tested, and so is that a heading never has its poem's word in it, since the trap doesn't hear it.
+- They don't rule out a crash or a hang.
 
 **Checked when a word is defined:** it's made of letters alone. The proof of where a line breaks off
 relies on that.
@@ -99,18 +105,18 @@ relies on that.
   running, not between two stresses, and only once in a setup. It can't judge sense or emphasis.
 - That the word is said at all, that only the guest says it, that “One.” follows, that a survivor
   leaves after the plant has lost count, and that no poem repeats a line.
-- That the question about an earlier guest, and the plant's answer, fit what became of them, and
-  that it's clear when a relative is meant.
+- That the plant's answer about an earlier guest fits what became of them, and that it's clear when
+  a relative is meant.
 - That about half of the guests are eaten, and that most later ones ask after someone. Both are
   counted over 400 books.
-- That names and words don't come round early, and what the headings and the register say.
+- That names and words don't come round early.
 - The rest of a play, mostly against a plain model (src/player.tests): that it has the unplayed
-  verse, how many words each reply needs, how replies are laid out, and stopping. In a play the trap
-  only listens to you, so it relies on the tests above that the verse itself says the word just
-  once.
+  verse, how many words each reply needs, how replies are laid out, telling "quit" from a reply, and
+  stopping. In a play the trap only listens to you, so it relies on the tests above that the verse
+  itself says the word just once.
 - That `book` prints what it did before there was `play`, by a checksum of 2,000 poems.
-- That a name changes nothing but the greetings and the register's heading.
-- Reading a request, finding its name, passing on its word, and refusing a bad one.
+- That a name changes nothing but the greetings and the register's heading, and that “Hello.” has
+  none of the words in it.
 
 ## Adding verse
 The words are in src/words/, and src/verse.stet says what each needs. The rest of the verse is in
