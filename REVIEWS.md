@@ -33,3 +33,41 @@ For the owner to decide. The first four follow from what NOTES.md says, and may 
    at ten past eight", "with just the day in which to live", and the next guest asks “Was Lady
    Mayhew here last week?” In `book 2 seed 122` she "planned to" call "yesterday". You've settled
    that she may be asked after, but perhaps not in these words.
+
+## 2027-01-06, a second review, looking where the first didn't
+**One small bug found.**
+
+1. **Lost output isn't reported if a play is then left unfinished.**
+   - Input: `printf 'book seed 1\nplay tea seed 5\nquit\n' | tmp/flytrap > /dev/full`
+   - The right answer: say that the output couldn't be written, and exit with 101. NOTES.md promises
+     that for a full disk, and a whole finished book has been lost.
+   - What it did: it said only "flytrap: The visit is unfinished." and exited with 1, the same code
+     as when the book is safely written. The same happens if the input ends in place of "quit", and
+     for a play on the command line. With "tea" in place of "quit", the loss is reported, with 101.
+
+Tried, on the built program:
+- The 16 given cases, for their output and exit codes.
+- The layout of replies, against a model written from the ticket on playing and NOTES.md: every
+  Unicode character but the line feed, and 4,000 random replies with odd blanks, words around the
+  width of a row, and "$he" and "$Name".
+- 3,000 poems for each chosen word, half with negative seeds, for the trap, repeated lines, unpaired
+  quotation marks and unfilled names.
+- One session of 400 poems, books and plays, named and not, with refusals between them and replies
+  that look like requests. It printed just what the 400 separate runs did.
+- 180 fresh seeds given back, also after names such as "Bad Seed" and "called". And for 100 seeds,
+  that a longer book begins with the shorter one.
+- A play driven through pipes, blocking and not, a byte at a time. Ctrl-D and an interrupt at a
+  terminal, a closed standard error, and a full disk together with each way of leaving a play.
+- Size: 200,000 requests in one session took 5 s and 14 MB, no more memory than 2,000 did. 100,000
+  bad requests each got their line.
+
+For the owner to decide:
+1. **A question can contradict the getaway before it.** In `book 2 seed 43` the cricket "for a week
+   made not a sound", and the next guest, that same day, says that he "gave a shriek". In
+   `book 2 seed 55` the Canon "preached on Jonah, to acclaim", and then "only mimes". Both fit a
+   survivor, which may be all that rule 6 asks.
+2. **An arrow key counts as letters in a reply.** The right arrow sends ESC `[C`. So in
+   `play cat seed 5`, "hot mud ", that key and then "at home" get the player eaten for `[CAT`. Such
+   codes are also printed into the poem as they came.
+3. **The title and help go into a saved poem.** With requests typed at a terminal and the output
+   redirected, they're at the top of that output, and the person typing sees neither.
