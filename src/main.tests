@@ -148,6 +148,23 @@ test "quit, or the end of the input, leaves the visit unfinished" with scenarios
   })
 }
 
+test "an arrow key isn't heard as a letter or printed, and doesn't spoil a quit" with scenarios {
+  with_tool(() => {
+    input = "hot mud \u{1b}[Cat home\n\u{1b}[Aa very small\tstriped \u{1b}[1;5Catlas\u{1b}[3~\n"
+      + "a\u{1} lion, but \u{1b}OHon a budget\u{1b}\nqu\u{1b}[Dit\n"
+    expect run_command("play cat seed 5", input)
+      == CommandResult { exit_code: 1, stdout: transcript("keys_safe"), stderr: unfinished }
+  })
+}
+
+test "an arrow key doesn't count as a word, or hide the forbidden one" with scenarios {
+  with_tool(() => {
+    input = "mud \u{1b}[D \u{1b}OP\nhot mud\nins\u{2}te\u{1b}[Dad, some mud\n"
+    expect run_command("play tea seed 5", input)
+      == CommandResult { stdout: transcript("keys_fatal"), stderr: be_more_desperate(["2 words"]) }
+  })
+}
+
 test "after a play on standard input, the next line is a request again" with scenarios {
   with_tool(() => {
     run = run_command("", "play tea seed 7\nsteam-pudding\nplay coffee\n")
