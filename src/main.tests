@@ -249,6 +249,12 @@ table Keys | text: Str {
   no_break | "\u{a0}"
   help     | "help"
   quit     | "Quit"
+  up       | "\u{1b}[A"
+  delete   | "\u{1b}[3~"
+  f1       | "\u{1b}OP"
+  escape   | "\u{1b}"
+  opening  | "\u{1b}[1;5"
+  bell     | "\u{7}"
 }
 
 test "a played visit agrees with a plain model" (
@@ -259,6 +265,39 @@ test "a played visit agrees with a plain model" (
   var replies = typed.map(keys => keys.map(key => key.text).join(""))
   if holds_out { replies.append(safe_replies(7, 30)) }
   with_tool(() => { _ = expect_play_as_modelled(seed, replies) })
+}
+
+const ignored_keys: List<Str> = [
+  "\u{1b}[A",
+  "\u{1b}[t",
+  "\u{1b}[1;5C",
+  "\u{1b}[200~",
+  "\u{1b}OT",
+  "\u{0}",
+  "\u{8}",
+  "\u{b}",
+  "\u{1f}",
+  "\u{7f}",
+]
+
+test "ignored keys change nothing in a play, wherever they're pressed" (
+  seed: Int,
+  presses: List<(u8, u8)>,
+) with scenarios {
+  input = "mud\nhot  mud\nte a, naïve\n" + each("a pot instead\n", "quit\nmore of that\n")
+  var typed = ""
+  for at, c in input.char_list() {
+    for (place, key) in presses {
+      if Int(place) % input.char_count() == at { typed.add(ignored_keys[key % 10]) }
+    }
+
+    typed.push_char(c)
+  }
+
+  with_tool(() => {
+    request = "play tea seed {seed}"
+    expect run_command(request, typed) == run_command(request, input)
+  })
 }
 
 test "a careful player gets away, even where the unplayed guest slipped" with scenarios {

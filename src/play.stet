@@ -3,6 +3,7 @@
 // The whole script is written before anything is read, so replies can't change the verse. They only
 // fill its gaps, or end it early.
 import io
+import ./keys
 import ./poem { Script }
 import ./trap { Fate }
 import ./verse
@@ -32,8 +33,10 @@ fn words(count: Int) -> LogLine {
 
 fn read_reply(edit input: io.Reader) -> Text {
   claim if succeeds {
-    io.Reader.read_line.calls.size == 1
-      and any io.Reader.read_line(_, _) returned some(line) { result == line.utf8_lossy() }
+    io.Reader.read_line.calls.size == 1 and any io.Reader.read_line(_, _) returned some(line) {
+      typed = line.utf8_lossy()
+      result.bytes == keys.what_is_left(typed.bytes, typed.size)
+    }
   }
 
   line = input.read_line() else fail Unfinished {}

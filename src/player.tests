@@ -10,8 +10,30 @@ pub data Played {
   is_unfinished: Bool = false,
 }
 
+const blanks = ascii_set(" \t\r\u{c}")
+
 fn words_in(reply: Str) -> List<Text> {
-  reply.replace("\t", " ").split(' ').filter(word => word != "").map(word => "{word}")
+  reply.split_in(blanks).filter(word => word != "").map(word => "{word}")
+}
+
+// Takes the rest of a key code, if there is one, off the text that follows an ESC.
+fn after_key_code(text: Str) -> Str {
+  if text.bytes is ['O', 'A'..='Z', ..] { return text[2..] }
+
+  var rest = text.strip_prefix("[") else return text
+  while rest.bytes is ['0'..='9' | ';', ..] { rest = rest[1..] }
+  if rest.bytes is ['a'..='z' | 'A'..='Z' | '~', ..] { rest[1..] } else { text }
+}
+
+pub fn reply_in(line: Str) -> Text {
+  var reply = ""
+  for i, piece in line.split_text("\u{1b}").list() {
+    for c in (if i == 0 { piece } else { after_key_code(piece) }).chars {
+      if Int(c) >= 32 and Int(c) != 127 or "\t\n\r\u{c}".contains("{c}") { reply.push_char(c) }
+    }
+  }
+
+  reply
 }
 
 fn Played.say(edit self, indent: Int, speech: Str, closing: Str) {
@@ -43,7 +65,7 @@ fn cut_short(reply: Str, word: Str) -> Text {
 // Returns how many words were accepted, or none if the visit is over.
 fn Played.turn(edit self, edit replies: List<Text>, word: Str, needed: Int, indent: Int) -> Int? {
   while not replies.is_empty() {
-    reply = replies.remove(0)
+    reply = reply_in(replies.remove(0))
     if words_in(reply.lower_ascii()) == ["quit"] { break }
     if reply.lower_ascii().contains(word) {
       @say(indent, cut_short(reply, word), "—”")
