@@ -24,8 +24,9 @@
    play.
 7. The same request with the same name and seed, and the same replies if I play, gives me the same
    verse.
-8. When I play, I'm eaten exactly when something that I typed in that visit spells out the word,
-   even a reply that's too short, and at that very place.
+8. When I play, I'm eaten exactly when a reply in that visit spells out the word, even one that's
+   too short, and at that very place. A reply is what's left of my line without its key codes and
+   control characters, for the trap, the count of words, "quit" and the poem alike.
 9. Apart from my replies and where they lead, a played visit has the verse of the unplayed one with
    that seed. In a book that lasts while every earlier fate is as in the unplayed book.
 10. Naming the plant adds a greeting to each visit, and puts the name on the register. The rest is
@@ -58,6 +59,10 @@
   then 2. On standard input the program goes on to the next line, and still exits with 0.
 - The blanks in a reply are spaces, tabs, carriage returns and form feeds. A no-break space isn't
   one. Bytes that aren't UTF-8 are printed as "�".
+- A key code is ESC and `[`, any digits and semicolons, and one letter from a to z in either case or
+  `~`; or ESC, `O` and one capital from A to Z. Any other character from 0 to 31, or 127, is dropped
+  alone, unless it's a blank. Codes are found in the line as it was typed, so dropping one key never
+  makes a code of what's around it. Nothing is dropped from a request.
 - A reply is wrapped at 48 characters, counting its closing marks but not its indent. Every row of a
   goodbye is set in by five spaces. A fatal reply is cut off before it's wrapped.
 - "quit" stops a play even with blanks around it. "exit" is an ordinary reply.

@@ -52,6 +52,8 @@ and the second line of any goodbye. Each reply is one line of standard input.
   a reply is too short, standard error says so, and you try again.
 - The trap hears every reply, even one that's too short. Spell out the word, even inside a longer
   one, and you're eaten. If you never do, you get away.
+- Arrow keys, Home, End, Delete, function keys and control characters other than blanks are ignored,
+  and don't edit the line. So "te", an arrow and "a" is "tea".
 - Rhyme, metre and repeated lines in your replies are your own affair. Nothing checks them.
 - In a book, the count of words starts afresh for each guest. Later guests and the register go by
   what happened in play, so once a fate differs from the unplayed book's, the verse may too.
@@ -68,6 +70,8 @@ or in a play to your replies, and may cut it short.
 - **An unplayed poem or book** (src/poem.stet, src/book.stet, src/main.stet). You get as many poems
   as you asked for, each printed just as the trap left it. A survivor's runs on to the getaway. The
   book remembers each guest's true word and fate.
+- **A reply** (src/keys.stet, src/play.stet). It's the line that you typed, less every key code and
+  every control character from 0 to 31 or 127 that isn't a blank. Nothing else is dropped.
 - **A played visit** (src/play.stet, src/trap.stet). You're eaten exactly when a reply in that visit
   spells out the word, however short it is. The reply is cut off after the first run of letters that
   holds the word, nothing more is read for that visit, and the last line is “Two.” That the cut

@@ -40,7 +40,7 @@ fn read_reply(edit input: io.Reader) -> Text {
   }
 
   line = input.read_line() else fail Unfinished {}
-  reply = line.utf8_lossy()
+  reply = keys.without_ignored(line.utf8_lossy())
   if reply.trim().equals_no_case_ascii("quit") { fail Unfinished {} }
   reply
 }

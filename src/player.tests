@@ -25,7 +25,7 @@ fn after_key_code(text: Str) -> Str {
   if rest.bytes is ['a'..='z' | 'A'..='Z' | '~', ..] { rest[1..] } else { text }
 }
 
-pub fn reply_in(line: Str) -> Text {
+fn reply_in(line: Str) -> Text {
   var reply = ""
   for i, piece in line.split_text("\u{1b}").list() {
     for c in (if i == 0 { piece } else { after_key_code(piece) }).chars {

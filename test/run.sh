@@ -41,6 +41,15 @@ test "$(tail -n 2 out | tr -d '\n' | sed 's/.* //')" = 'insTEAd—”“Two.”'
 # Bytes that aren't UTF-8 don't hide the word, and nor does a last line with no end.
 printf 'hot \342tea\377' | "$PROGRAM" play tea seed 5 | grep -q '^        hot �TEA—”$'
 
+# Dropping a control character doesn't join two such bytes into a letter.
+printf 'hot \303\001\251tea\n' | "$PROGRAM" play tea seed 5 | grep -q '^        hot ��TEA—”$'
+
+# A million arrow keys don't hide the word, and nor does a key code of a million digits.
+{
+  printf 'hot t'; yes "$(printf '\033[D')" | head -n 1000000 | tr -d '\n'
+  printf 'e\033['; yes 1 | head -n 1000000 | tr -d '\n'; echo '~a'
+} | "$PROGRAM" play tea seed 5 | grep -q '^        hot TEA—”$'
+
 # In a very long played book, everyone who says the word is eaten and registered.
 yes 'bed car cat jam light pen pie rain rum tea' | head -n 20000 > replies
 "$PROGRAM" play book 20000 seed 1 < replies > out
