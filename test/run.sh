@@ -61,6 +61,21 @@ code=0
 "$PROGRAM" play seed 1 < . > out 2> err || code=$?
 test "$code" = 2
 
+# Takes the input, and then the arguments.
+expect_loss_reported() {
+  input=$1; shift
+  code=0
+  printf "$input" | "$PROGRAM" "$@" > /dev/full 2> err || code=$?
+  test "$code" = 101 || { echo "lost output, and exited with $code"; exit 1; }
+  test "$(grep -c "couldn't write its standard output" err)" = 1
+}
+
+# A full disk is reported once, whether or not a play is then left unfinished.
+expect_loss_reported 'book seed 1\n'
+expect_loss_reported 'book seed 1\nplay tea seed 5\nquit\n'
+expect_loss_reported 'book seed 1\nplay tea seed 5\n'
+expect_loss_reported 'quit\n' play tea seed 5
+
 # A name that hides one of the words is left out of just the visits that are about it. The greetings
 # and the register's heading are all that it changes in a very long book.
 "$PROGRAM" book 20000 seed 1 > unnamed
