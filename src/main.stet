@@ -17,6 +17,8 @@ const fresh_seeds = 1_000_000
 
 const divider = "\n                * * *\n"
 
+const lost_output: LogLine = "The program couldn't write its standard output."
+
 // Every poem is printed, and its guest's fate recorded, by a function that's proved to go by the
 // trap.
 claim never uses Book.next_page except [print_visit]
@@ -162,6 +164,12 @@ fn run(edit input: io.Reader) -> u8 {
 }
 
 fn main() -> u8 {
+  // However the run went, it asks whether any output was lost, and prints no more. It exits with
+  // 101 just when some was, and says so.
+  claim last Stdout.flush() returned outcome and (result == 101) == (outcome is :failed(_))
+  claim before Console.print(_) { Stdout.flush never called }
+  claim if result == 101 { last Log.line(message) returned _ and message == lost_output }
+
   var input = io.stdin()
   run(edit input) catch e {
     match e {
