@@ -1,6 +1,8 @@
 # Notes
 
 ## Open questions about the spec
+- **Should a run that's killed, as by Ctrl-C, report output that it had lost?** Here a signal ends
+  it at once, with that signal's code and no message, since the loss is only looked for at the end.
 - **How is the plant greeted when its name hides the visit's word, as Oscar hides "car"?** The
   ticket wants “Hello, Oscar.” and the rest unchanged. But that would be the first saying, with no
   “One.”, and the trap would have to shut on the guest's next, against rules 1, 3 and 8. So in just
@@ -31,6 +33,8 @@
    that seed. In a book that lasts while every earlier fate is as in the unplayed book.
 10. Naming the plant adds a greeting to each visit, and puts the name on the register. The rest is
     what that request and seed print without a name.
+11. Lost output never passes for saved output. If some can't be written, as on a full disk, the
+    program says so on standard error and exits with 101, however it finishes.
 
 ## Other rules that a user would notice
 - The forbidden word is printed in capitals wherever it's said, as in "tRAIN". The guest gets to
@@ -69,5 +73,6 @@
 - The number of words needed is given when standard input is a terminal, once for each swerve or
   goodbye.
 - If standard input can't be read, even in a play, the program says why and exits with 2.
-- If the output can't be written, as on a full disk, the program only says so when it has finished,
-  and exits with 101.
+- Lost output is only reported when the program has finished, after any message about an unfinished
+  visit or unreadable input, and 101 takes the place of their codes. A closed pipe ends it with 141,
+  and no word of the loss.

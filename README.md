@@ -29,6 +29,9 @@ Build it with `stet build -o tmp/flytrap`. Then:
 
 Each poem or book begins with its seed. Add that to the same request to see it again.
 
+If the output can't be written, as on a full disk, the program says so on standard error when it
+finishes, and exits with 101.
+
 ## Naming the plant
 Add `called NAME` to any poem, book or play, before any seed, as in
 `book 3 called Audrey II seed 7`. Each guest then says “Hello, Audrey II.” on arriving, and the
@@ -91,6 +94,9 @@ or in a play to your replies, and may cut it short.
   book starts from, and is yours if you gave one. The code that writes a visit can't use the clock,
   fresh random numbers or anything else outside. That the whole program repeats its verse for the
   same request, seed and replies, at a terminal or not, is only tested.
+- **Lost output** (src/main.stet). Whenever the program finishes, it asks the system whether all of
+  its output was written, and prints no more. If it wasn't, it says so and exits with 101. A closed
+  pipe is the exception, and that it ends the program with 141 is only tested.
 
 These proofs share three gaps:
 - They begin once a request has been read. Finding its word, size, name and seed, passing its word

@@ -165,16 +165,24 @@ fn run(edit input: io.Reader) -> u8 {
 
 fn main() -> u8 {
   // However the run went, it asks whether any output was lost, and prints no more. It exits with
-  // 101 just when some was, and says so.
-  claim last Stdout.flush() returned outcome and (result == 101) == (outcome is :failed(_))
+  // 101 just when some was, other than to a closed pipe, and says so.
+  claim last Stdout.flush() returned outcome
+    and (result == 101) == (outcome is :failed(reason) and reason is not :closed)
   claim before Console.print(_) { Stdout.flush never called }
   claim if result == 101 { last Log.line(message) returned _ and message == lost_output }
 
   var input = io.stdin()
-  run(edit input) catch e {
+  code = run(edit input) catch e {
     match e {
       play.Unfinished(_) => io.report(1, "flytrap: The visit is unfinished.")
       io.Error(reason) => io.report(2, "flytrap: {reason}")
     }
+  }
+
+  // The runtime ends a run whose pipe was closed, with 141. It reports any other lost output only
+  // if main returns 0.
+  match Stdout.flush() {
+    :done | :failed(:closed) => code
+    :failed(_) => io.report(101, lost_output)
   }
 }

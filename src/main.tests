@@ -90,9 +90,9 @@ test "a refusal is one line, whatever was typed" with scenarios {
 
 test "a reader that goes away ends the tool with 141" with scenarios {
   with_tool(() => {
-    process = start_command("poem")
+    process = start_command(each("poem", "play"), piped_input: "quit\n".bytes)
     process.close_output()
-    expect process.wait_for_exit(1m) == 141
+    expect process.wait_for_exit(1m) == 141 and not process.stderr().contains("couldn't write")
   })
 }
 

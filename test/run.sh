@@ -76,6 +76,21 @@ expect_loss_reported 'book seed 1\nplay tea seed 5\nquit\n'
 expect_loss_reported 'book seed 1\nplay tea seed 5\n'
 expect_loss_reported 'quit\n' play tea seed 5
 
+# It's reported if the input then can't be read, too.
+code=0
+"$PROGRAM" play seed 1 < . > /dev/full 2> err || code=$?
+test "$code" = 101
+grep -q "couldn't write its standard output" err
+
+# A closed pipe isn't, even if its signal is ignored. `yes` fills the pipe until it's closed.
+(
+  trap '' PIPE
+  yes 2> /dev/null || true
+  "$PROGRAM" play seed 1 < /dev/null 2> err || echo $? > code
+) | true
+test "$(cat code)" = 141
+test "$(grep -c "couldn't write" err)" = 0
+
 # A name that hides one of the words is left out of just the visits that are about it. The greetings
 # and the register's heading are all that it changes in a very long book.
 "$PROGRAM" book 20000 seed 1 > unnamed
