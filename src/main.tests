@@ -46,6 +46,19 @@ test "a book has as many poems as were asked for, and then the register" with sc
   })
 }
 
+test "a guest doesn't contradict the poem before" with scenarios {
+  with_tool(() => {
+    (seed, line) = each(
+      (77, "    “Was Lady Mayhew here this week?"),
+      (122, "     I'm told she planned to call today.”"),
+      (43, "and bowed, from habit, all around."),
+      (55, "and found the Book of Jonah tame."),
+    )
+
+    expect printed("book 2 seed {seed}").lines().has(line)
+  })
+}
+
 test "each line of input is answered, a refusal isn't the end, and quit is" with scenarios {
   with_tool(() => {
     input = "poem seed 1\npoem orange\nbook 2 seed 3\r\nquit\npoem\n"
