@@ -1,6 +1,8 @@
 # Notes
 
 ## Open questions about the spec
+- **Should Nanny Bumble's getaway be reworded too?** In `book 2 seed 18` she "had sworn to silence
+  half the hive", and then "only mimes". It stays, as the ticket allows no other change of verse.
 - **Should a run that's killed, as by Ctrl-C, report output that it had lost?** Here a signal ends
   it at once, with that signal's code and no message, since the loss is only looked for at the end.
 - **How is the plant greeted when its name hides the visit's word, as Oscar hides "car"?** The
@@ -48,7 +50,8 @@
   name, and the narrator adds that it's the latest who is meant.
 - A book's second guest always asks after the first. Most later ones ask after one of the last
   three, and nobody is asked after twice.
-- A book is one day, so the mayfly may be asked after like any other survivor.
+- A book is one day, so the mayfly may be asked after like any other survivor, and no getaway,
+  question or answer speaks of another day. A getaway mustn't clash with a question that may follow.
 - A book ends with a register of its guests. The plant does the totals, so above two they're
   "plenty".
 - The plant's name is all that follows the first `called`, up to any seed. It has one to three words

@@ -117,6 +117,9 @@ relies on that.
   leaves after the plant has lost count, and that no poem repeats a line.
 - That the plant's answer about an earlier guest fits what became of them, and that it's clear when
   a relative is meant.
+- That no getaway, question or answer speaks of another day, and that no getaway says whether the
+  guest has kept their voice. The judge is two lists of phrases in src/narration.tests, so it misses
+  a clash that's put in other words.
 - That about half of the guests are eaten, and that most later ones ask after someone. Both are
   counted over 400 books.
 - That names and words don't come round early.
@@ -124,7 +127,7 @@ relies on that.
   verse, how many words each reply needs, how replies are laid out, telling "quit" from a reply, and
   stopping. In a play the trap only listens to you, so it relies on the tests above that the verse
   itself says the word just once.
-- That `book` prints what it did before there was `play`, by a checksum of 2,000 poems.
+- That a seed keeps its verse until the verse is edited, by a checksum of 2,000 poems.
 - That a name changes nothing but the greetings and the register's heading, and that “Hello.” has
   none of the words in it.
 

@@ -118,7 +118,7 @@ pub const all: List<Guest> = [
       "sat down as gently as an egg.",
     ],
     fluster: ("He said a short and silent prayer,", "and lost a leg. (He had a spare.)"),
-    getaway: ("He left by stages, as he came,", "and preached on Jonah, to acclaim."),
+    getaway: ("He left by stages, as he came,", "and found the Book of Jonah tame."),
     pitch: ("I've come about the chapel roof.", "It's full of faith, but far from proof."),
     farewell: "Well, bless you! I must find my pew.",
     remains: ("Is that a leg of his I see?", "A garden stake, supporting me."),
@@ -152,7 +152,7 @@ pub const all: List<Guest> = [
       "as though the house were full that night.",
     ],
     fluster: ("His knees were knocking, so they played", "a small, unwanted serenade."),
-    getaway: ("He left in one tremendous bound,", "and for a week made not a sound."),
+    getaway: ("He left in one tremendous bound,", "and bowed, from habit, all around."),
     pitch: ("You'll know my work. I play the wing.", "It's just the one note, but I swing."),
     farewell: "No encores, please! And that's my cue!",
     remains: ("I hear his fiddle, faint and low.", "The plumbing, dear. It gurgles so."),

@@ -13,7 +13,7 @@ pub const alarms: List<Couplet> = [
 
 // A guest asks after an earlier one, who was eaten.
 pub const enquiries_after_missing: List<Couplet> = [
-  ("Has $Name been this way?", "I'm told $he planned to, yesterday."),
+  ("Has $Name been this way?", "I'm told $he planned to call today."),
   ("Is $Name here at all?", "$He mentioned that $he meant to call."),
   ("Did $Name call on you?", "$He's rather badly overdue."),
   ("Dear $Name can't be found.", "I thought $he might have come around."),
@@ -24,7 +24,7 @@ pub const enquiries_after_missing: List<Couplet> = [
 pub const enquiries_after_shaken: List<Couplet> = [
   ("Poor $Name only mimes,", "and faints if anybody rhymes."),
   ("Did $Name lunch with you?", "$He's hiding in a tennis shoe."),
-  ("Was $Name here last week?", "$He saw some cress, and gave a shriek."),
+  ("Was $Name here this week?", "$He saw some cress, and gave a shriek."),
   ("Poor $Name came home numb.", "And now $he's only saying ‘um.’"),
   ("Has $Name called? You see,", "$he ran a mile to dodge a pea."),
 ]

@@ -5,7 +5,7 @@ two brew crew blue do adieu/overdue withdrew you knew/canoe choo goo stew ooh me
 pride inside/side cried wide
 nine dine line
 night/knight fright light site/sight/recite right bright bite appetite/tight white quite sprite mite/dynamite/might fahrenheit/height fight spite
-say today/day/yesterday away/way play
+say today/day away/way play
 black back knack
 tin in chin thin
 dread fled said dead bed head red spread wed shed fed bled zed sled bread quadruped instead thread ned
@@ -54,7 +54,7 @@ lamp damp
 distress dress
 church lurch
 leg egg
-came acclaim shame game name
+came tame shame game name
 roof proof
 eight late gate plate fate
 live give

@@ -30,7 +30,7 @@ echo | cat first - | cmp - asked
 '
 
 # A seed keeps its verse. This sum should only change when the verse itself is edited.
-test "$("$PROGRAM" book 2000 seed 1 | cksum)" = "2199129176 3832825"
+test "$("$PROGRAM" book 2000 seed 1 | cksum)" = "2779125435 3832895"
 
 # A reply of a million words is printed whole, and the trap hears the end of a longer one.
 { yes um | head -n 1000000 | tr '\n' ' '; echo; } > reply

@@ -1,7 +1,7 @@
 # How each word in the verse is said, in a southern English accent. Hyphens divide the syllables,
 # and the main stress is in capitals. A word of one syllable is stressed, unless it's an article or
 # is in weak_words.txt.
-a a-BOUT AB-so-lute ab-so-LUTE-ly ab-SORB-ing ac-CLAIM a-DIEU ad-VICE a-GAIN aged a-GO a-GREES ah
+a a-BOUT AB-so-lute ab-so-LUTE-ly ab-SORB-ing a-DIEU ad-VICE a-GAIN aged a-GO a-GREES ah
 AIR-borne a-JAR a-LERT AL-i-bi AL-ice a-LIKE all AL-most AL-so AL-ways am a-MONG AM-ple am-ster-DAM
 an and a-NOTH-er AN-swer ant an-TIQUE AN-y AN-y-bod-y AN-y-where ap-PEAL AP-pe-tite AP-ple AP-ples
 are ark a-ROUND ar-RIVED as ask asked a-SLEEP at ate aunt AUNT-ie AUNT-ie's AU-to-crat a-WAY
@@ -41,7 +41,7 @@ game GAR-age GAR-den gate gave gene GEN-e-sis GEN-tle GENT-ly get GET-ting GIN-g
 GLASS-es glee glen GLOW-ing glum gnat gnawed go goes GO-ing GOLD-ie gone goo good good-BYE goose GOS-sip
 got gram grand grave GRA-vy great green greet grew grey grief griefs grinned grog ground grow
 GROW-ing grown GRUM-ble guest gui-TAR gum gummed gun GUR-gles gwen
-ha HAB-i-tat had hair hairs half half-WAY HALT-ed ham HARD-ly has hat hate have HAVE-n't he he'd
+ha HAB-it HAB-i-tat had hair hairs half half-WAY HALT-ed ham HARD-ly has hat hate have HAVE-n't he he'd
 he's head hear heard heaved HEAV-en's height HEL-met help hen her here here's her-SELF
 HIC-cups HID-ing high HIGH-er hill him hip his hit hitch hive ho hold hole HOL-low HOL-low-ness home
 HONK-ing hopes HOP-ing horn HOR-ner HORSE-less hot hour house how hum HUM-ble hunch HUN-dred HUN-gry
@@ -72,7 +72,7 @@ paused pea peas PED-i-gree peep peer pen PEO-ple pepys PER-fect PER-fect-ly per-
 phew phrase PIC-nic pie PIL-low PIM-lott PIN-stripe pint PI-rate PI-rate's place plain planned plant
 plate play played PLAY-ing PLEAS-ant please plum PLUMB-ing plums PLU-to-crat POCK-et POCK-et's
 POINT-ed POL-i-cy POL-len poor porch pork POST-er posts pot pot-pour-RI pour POUR-ing pram prat
-prayer prayers preached PRE-cious PRE-mi-ums pre-OC-cu-pied pre-SERVES PRET-ty pride PRIN-cess
+prayer prayers PRE-cious PRE-mi-ums pre-OC-cu-pied pre-SERVES PRET-ty pride PRIN-cess
 pro-CEED-ed proof PROP-er proud PUD-ding's pulse pun PURR-ing purrs pur-SUE put py-JA-mas
 QUAD-ru-ped quart queue quiche quick QUI-et quill QUILT-ed quite
 RAC-ing rain raised RAI-sin ran rank RASP-berry rat RATH-er raw read REAL-ly re-CALL re-CITE REC-ord
@@ -93,7 +93,7 @@ stick STICK-y still stood stop stopped straight strike stripes stroke stuck STUD
 SUBT-ly sub-TRACT-ed such SUD-den SUG-ar SUG-ared suit sum sums sun SUN-day su-PERB sup-PLY
 sup-PORT-ing sus-PENSE sus-PI-cious swabs SWAL-low swam sway swear sweet SWEET-ly swing switch sword swore
 sworn swum
-TAIL-coat take TAK-en takes tall tank tape tapped tar tart taste tea tease TED-dy teeth TEL-e-gram
+TAIL-coat take TAK-en takes tall tame tank tape tapped tar tart taste tea tease TED-dy teeth TEL-e-gram
 tell ten tend TEN-nis than thank that that's the them then there there's THER-mo-stat these they
 they'd they're they've thigh thighs thin thing things think THINK-ing this those though thought
 three throat through thumb tick tie tight till time times tin TI-ny to toast to-DAY toed told
@@ -108,6 +108,6 @@ what's wheels when where where's which while WHIN-ing WHISK-ered white who who'd
 will win WIND-ed WIND-screen wing winged wings wiped WIS-er wish wit witch with with-DRAW-al
 with-DREW with-OUT won won't WON-dered WOOL-ly word work WORK-ing worth would WOULD-n't wren write
 WRIT-ten wrong wrote
-ya-HOO yam YAWN-ing yawns year yen yes YES-ter-day yet yo you you'll you're you've young your youth
+ya-HOO yam YAWN-ing yawns year yen yes yet yo you you'll you're you've young your youth
 yum
 zed zen zoo

@@ -40,7 +40,7 @@ and, as the leaf stood wide, walked in.
 “There's bags of room! I'm all inside!”
 
     “Has Doctor Dimmock been this way?
-     I'm told she planned to, yesterday.”
+     I'm told she planned to call today.”
 “Top hole! She's staying for a spell!
 Inside! And going down quite well!”
     “Those are her glasses, I could swear.”
