@@ -441,6 +441,7 @@ test "a name that's missing or won't do is refused" with scenarios {
       ("poem called R2D2 seed 1", "“R2D2” won't do"),
       ("book called Audrey the Very Hungry", "at most 3 words"),
       ("play called seed 5", "missing"),
+      ("poem called The Seed Café", "“Café” won't do"),
     )
 
     run = run_command(request)
