@@ -90,3 +90,42 @@ test "the rest of a request with a name is refused as it is without" {
     _
   )
 }
+
+table Piece | text: Str | is_digit: Bool {
+  zero      | "0"       | true
+  seven     | "7"       | true
+  nine      | "9"       | true
+  plus      | "+"       | false
+  minus     | "-"       | false
+  letter    | "X"       | false
+  accent    | "é"       | false
+  point     | "."       | false
+  colon     | ":"       | false
+  arabic    | "٧"       | false
+}
+
+type LastWord = List<Piece> where 1 <= it.size <= 4
+
+// What a request comes to: its name and seed, or the words of its refusal.
+fn outcome(line: Str) -> Text {
+  (name, seed) = name_and_seed(line) catch refusal { return refusal.text() }
+  "{name else "no name"}, {seed.map(number => "{number}") else "no seed"}"
+}
+
+test "after a name's “seed”, a word is a seed if it starts as a number, and else is in the name" (
+  pieces: LastWord,
+) {
+  start = each("called", "poem called The", "play book 2 called Sir Snaps")
+  last = pieces.map(piece => piece.text).join("")
+  unsigned = if pieces[0] is :plus | :minus { pieces[1..] } else { pieces[..] }
+
+  expected = if unsigned is [first, ..] and first.is_digit {
+    // It's read as it would be with no name, and then the name as it would be with no seed.
+    alone = outcome("poem seed {last}")
+    if last.to_int() is some(seed) { outcome(start).replace("no seed", "{seed}") } else { alone }
+  } else {
+    outcome("{start} Weed {last}").replace("Weed", "Seed")
+  }
+
+  expect outcome("{start} Seed {last}") == expected
+}
