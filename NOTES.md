@@ -5,13 +5,6 @@
   half the hive", and then "only mimes". It stays, as the ticket allows no other change of verse.
 - **Should a run that's killed, as by Ctrl-C, report output that it had lost?** Here a signal ends
   it at once, with that signal's code and no message, since the loss is only looked for at the end.
-- **How is the plant greeted when its name hides the visit's word, as Oscar hides "car"?** The
-  ticket wants “Hello, Oscar.” and the rest unchanged. But that would be the first saying, with no
-  “One.”, and the trap would have to shut on the guest's next, against rules 1, 3 and 8. So in just
-  those visits the guest says “Hello.” Other visits and the register have the name. The alternative
-  is to refuse such names, Penelope and Catherine among them.
-- **Is `poem called Audrey seed x` a name or a bad seed?** Here it's a name, since "The Seed Eater"
-  is one. After `called`, a last word that a name could have is never taken for a seed's number.
 
 ## Rules that must always hold
 1. The trap shuts when the word is said a second time, even inside a longer word, and at no other

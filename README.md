@@ -40,6 +40,9 @@ that request alone.
 
 - A name has one to three words and at most 24 characters, of the letters a to z in either case,
   hyphens and apostrophes (').
+- After `called`, a last word that follows `seed` is taken for a seed only if it starts with a digit
+  from 0 to 9, or with + or - and such a digit. Any other is part of the name. So `seed 7x` is a bad
+  seed, and `poem called Audrey seed seven` has a three-word name.
 - If the name hides a visit's forbidden word, as Oscar hides "car", that guest only says “Hello.”
 
 ## Playing the guest

@@ -21,7 +21,7 @@ pub BadName is Shown {
   }
 }
 
-pub fn is_name_word(word: Str) -> Bool {
+fn is_name_word(word: Str) -> Bool {
   word.bytes.all(byte => byte.is_letter() or byte is '-' | '\'')
 }
 

@@ -67,12 +67,16 @@ fn parse_size(digits: Str) -> GuestCount {
   GuestCount.of(number) else fail Refusal.bad_size(digits)
 }
 
+fn starts_as_number(word: Str) -> Bool {
+  word.bytes is ['0'..='9', ..] | ['+' | '-', '0'..='9', ..]
+}
+
 // Takes a final "seed N" off a request.
 fn take_seed(edit parts: List<Str>) -> Int? {
   ["seed", digits] = parts.last_items(2) else return none
 
   // A name may end as "The Seed Eater" does.
-  if parts[..parts.size - 2].has("called") and plant.is_name_word(digits) { return none }
+  if parts[..parts.size - 2].has("called") and not starts_as_number(digits) { return none }
 
   seed = digits.to_int() else fail Refusal.bad_seed(digits)
   parts.truncate(parts.size - 2)
