@@ -81,6 +81,17 @@ test "at a terminal, it says what to ask for, and answers each line as it comes"
   })
 }
 
+test "with the output going elsewhere, the title and help stay at the terminal" with scenarios {
+  with_tool(() => {
+    session = start_command("", has_piped_output: true, has_terminal: true)
+    opening = "DON'T SAY IT TWICE\n\n{printed("help")}\n"
+    expect becomes_true(1s, () => session.terminal_output().replace("\r", "") == opening)
+    session.type_text("poem seed 1\nhelp\nquit\n")
+    expect session.wait_for_exit(1s) == 0
+    expect session.stdout() == "{printed("poem seed 1")}\n{printed("help")}\n"
+  })
+}
+
 test "help, and a refusal" with scenarios {
   with_tool(() => {
     expect printed("--help").contains("poem WORD")
