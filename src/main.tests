@@ -92,6 +92,29 @@ test "with the output going elsewhere, the title and help stay at the terminal" 
   })
 }
 
+table Exchange | typed: Str {
+  poem         | "poem seed 1\n"
+  book         | "book 2 called Bob seed 2\n"
+  play         | "play tea seed 5\nmud\nhot mud\ninstead\n"
+  unfinished   | "play book seed 3\nquit\n"
+  help         | "help\n"
+  refused      | "sonnet\n"
+}
+
+type Session = List<Exchange> where it.size <= 6
+
+test "a session saves the same output, whether it's typed at a terminal or piped in" (
+  exchanges: Session,
+) with scenarios {
+  input = exchanges.map(exchange => exchange.typed).join("") + "quit\n"
+  with_tool(() => {
+    piped = run_command("", input)
+    typed = start_command("", has_piped_output: true, has_terminal: true)
+    typed.type_text(input)
+    expect typed.wait_for_exit(1s) == piped.exit_code and typed.stdout() == piped.stdout
+  })
+}
+
 test "help, and a refusal" with scenarios {
   with_tool(() => {
     expect printed("--help").contains("poem WORD")
