@@ -66,6 +66,8 @@
 - A reply is wrapped at 48 characters, counting its closing marks but not its indent. Every row of a
   goodbye is set in by five spaces. A fatal reply is cut off before it's wrapped.
 - "quit" stops a play even with blanks around it. "exit" is an ordinary reply.
+- The title and help open a session only when standard input is a terminal, and go to standard
+  error, so they're never saved with the verse. Asking for `help` prints on standard output.
 - The number of words needed is given when standard input is a terminal, once for each swerve or
   goodbye.
 - If standard input can't be read, even in a play, the program says why and exits with 2.

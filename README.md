@@ -125,6 +125,7 @@ relies on that.
   a clash that's put in other words.
 - That about half of the guests are eaten, and that most later ones ask after someone. Both are
   counted over 400 books.
+- That a session saves the same output whether it's typed at a terminal or piped in.
 - That names and words don't come round early.
 - The rest of a play, mostly against a plain model (src/player.tests): that it has the unplayed
   verse, how many words each reply needs, how replies are laid out, telling "quit" from a reply, and

@@ -133,7 +133,7 @@ fn answer(asked: Request, edit input: io.Reader)
 fn complain(refusal: Refusal) { Log.line("flytrap: {system.unquoted_line(refusal.text())}") }
 
 fn converse(edit input: io.Reader) {
-  if Terminal.is_terminal(:input) { Console.print("DON'T SAY IT TWICE\n\n{request.help()}\n") }
+  if Terminal.is_terminal(:input) { io.print_error("DON'T SAY IT TWICE\n\n{request.help()}\n") }
 
   while input.read_line() is some(line) {
     asked = request.parse(line.utf8_lossy()) catch refusal {
