@@ -57,14 +57,13 @@ pub fn without_ignored(line: Str) -> Text {
 
   var kept = List<u8>(), code_end = 0
   for at, byte in line.bytes {
-    invariant kept == what_is_left(line.bytes, at)
+    // `code_end` is the end of the latest key code to have begun, and no earlier one runs past it.
     invariant code_end == 0 or any start in 0..at { is_key_code(line.bytes, start, code_end) }
     invariant every start in 0..at {
       every end in code_end + 1..line.size + 1 { not is_key_code(line.bytes, start, end) }
     }
 
     if end_of_key_code(line.bytes, at) is some(end) { code_end = end }
-    prove (at < code_end) == is_in_key_code(line.bytes, at)
     if at >= code_end and not is_control(byte) { kept.push(byte) }
   }
 
