@@ -1,14 +1,10 @@
 # Notes
 
-## Open questions about the spec
-- **Should Nanny Bumble's getaway be reworded too?** In `book 2 seed 18` she "had sworn to silence
-  half the hive", and then "only mimes". It stays, as the ticket allows no other change of verse.
-- **Should a run that's killed, as by Ctrl-C, report output that it had lost?** Here a signal ends
-  it at once, with that signal's code and no message, since the loss is only looked for at the end.
-
 ## Rules that must always hold
-1. The trap shuts when the word is said a second time, even inside a longer word, and at no other
-   time. It goes by spelling, in any capitals and never across a space, and anyone's saying counts.
+1. The trap shuts when the word is said a second time, even inside a longer word, at that very place
+   and at no other time. It goes by spelling, in any capitals and never across a space, and anyone's
+   saying counts. So when I play, I'm eaten exactly when a reply in that visit spells out the word,
+   even a reply that's too short.
 2. When the trap shuts, the poem ends at once with “Two.” A guest who holds out is never cut short,
    and leaves once the plant has lost count.
 3. The guest is the first to say the word, and the plant answers with “One.”
@@ -20,57 +16,51 @@
    fit what became of them. So does the register. For a guest that I played, that's what happened in
    play.
 7. The same request with the same name and seed, and the same replies if I play, gives me the same
-   verse.
-8. When I play, I'm eaten exactly when a reply in that visit spells out the word, even one that's
-   too short, and at that very place. A reply is what's left of my line without its key codes and
-   control characters, for the trap, the count of words, "quit" and the poem alike.
+   verse, until the verse itself is edited.
+8. A reply is what's left of my line without its key codes and control characters, for the trap, the
+   count of words, "quit" and the poem alike.
 9. Apart from my replies and where they lead, a played visit has the verse of the unplayed one with
    that seed. In a book that lasts while every earlier fate is as in the unplayed book.
-10. Naming the plant adds a greeting to each visit, and puts the name on the register. The rest is
-    what that request and seed print without a name.
+10. Naming the plant only adds a greeting to each visit, and puts the name on the register.
 11. Lost output never passes for saved output. If some can't be written, as on a full disk, the
-    program says so on standard error and exits with 101, however it finishes.
+    program says so on standard error when it finishes, and exits with 101. That comes after any
+    message about an unfinished visit or unreadable input, and 101 takes the place of their codes. A
+    closed pipe ends the program with 141, and no word of the loss.
 
 ## Other rules that a user would notice
-- The forbidden word is printed in capitals wherever it's said, as in "tRAIN". The guest gets to
-  finish the longer word before the trap shuts. If a reply's fatal word has it twice, both are in
-  capitals, so "teatea" becomes `TEATEA—”`.
+### The verse
+- The forbidden word is printed in capitals wherever it's said, as in "tRAIN". If a reply's fatal
+  word has it twice, both are in capitals, so "teatea" becomes `TEATEA—”`.
 - Setups are four iambs long, in a southern English accent. A guest's swerves lose the metre as they
   worsen, and at the very worst the rhyme, on purpose.
-- About half of the guests that aren't played are eaten.
+- The greeting comes between the guest's arrival and the plant's welcome, and needn't rhyme or scan.
+
+### A book
 - No guest comes twice in a book's first twelve poems, and no word in its first ten. After that a
   name returns on a relative, as "Mister Bagshaw No. 2". A question about a relative has only the
   name, and the narrator adds that it's the latest who is meant.
-- A book's second guest always asks after the first. Most later ones ask after one of the last
-  three, and nobody is asked after twice.
-- A book is one day, so the mayfly may be asked after like any other survivor, and no getaway,
-  question or answer speaks of another day. A getaway mustn't clash with a question that may follow.
-- A book ends with a register of its guests. The plant does the totals, so above two they're
-  "plenty".
-- The plant's name is all that follows the first `called`, up to any seed. It has one to three words
-  of the letters a to z, hyphens and apostrophes ('), and needn't have a letter. It's printed as
-  typed, with one space between words, and so has at most 24 characters.
-- An empty line is a `poem`, so `called Audrey` is a request by itself. `help` and `quit` take no
-  name.
-- The greeting comes between the guest's arrival and the plant's welcome, and needn't rhyme or scan.
-- A named register is headed with the name in capitals and then 'S, even after an S.
-- A seed gives the same verse only until the verse itself is edited.
+- A book is one day, so the mayfly may be asked after like any other survivor. A getaway mustn't
+  clash with a question that may follow.
+- The plant does the register's totals, so above two they're "plenty". A named register is headed
+  with the name in capitals and then 'S, even after an S.
+
+### Requests
+- The plant's name is all that follows the first `called`, up to any seed, and needn't have a
+  letter. `called Audrey` by itself asks for a poem. `help` and `quit` take no name.
 - A request that's refused gets one line on standard error. On the command line the exit code is
   then 2. On standard input the program goes on to the next line, and still exits with 0.
+- If standard input can't be read, even in a play, the program says why and exits with 2.
+- Only when standard input is a terminal does a session open with the title and help, and each
+  swerve or goodbye with the number of words needed. These go to standard error, so they're never
+  saved with the verse.
+
+### Replies
 - The blanks in a reply are spaces, tabs, carriage returns and form feeds. A no-break space isn't
   one. Bytes that aren't UTF-8 are printed as "�".
 - A key code is ESC and `[`, any digits and semicolons, and one letter from a to z in either case or
   `~`; or ESC, `O` and one capital from A to Z. Any other character from 0 to 31, or 127, is dropped
   alone, unless it's a blank. Codes are found in the line as it was typed, so dropping one key never
-  makes a code of what's around it. Nothing is dropped from a request.
+  makes a code of what's around it.
 - A reply is wrapped at 48 characters, counting its closing marks but not its indent. Every row of a
   goodbye is set in by five spaces. A fatal reply is cut off before it's wrapped.
 - "quit" stops a play even with blanks around it. "exit" is an ordinary reply.
-- The title and help open a session only when standard input is a terminal, and go to standard
-  error, so they're never saved with the verse. Asking for `help` prints on standard output.
-- The number of words needed is given when standard input is a terminal, once for each swerve or
-  goodbye.
-- If standard input can't be read, even in a play, the program says why and exits with 2.
-- Lost output is only reported when the program has finished, after any message about an unfinished
-  visit or unreadable input, and 101 takes the place of their codes. A closed pipe ends it with 141,
-  and no word of the loss.

@@ -30,7 +30,8 @@ Build it with `stet build -o tmp/flytrap`. Then:
 Each poem or book begins with its seed. Add that to the same request to see it again.
 
 If the output can't be written, as on a full disk, the program says so on standard error when it
-finishes, and exits with 101.
+finishes, and exits with 101. A run that's killed by a signal, such as Ctrl-C, ends with that
+signal's code, and may not report output that it had lost.
 
 ## Naming the plant
 Add `called NAME` to any poem, book or play, before any seed, as in
