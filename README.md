@@ -142,4 +142,4 @@ src/guests.stet, src/manners.stet and src/narration.stet. The tests name any lin
 doesn't rhyme or has a forbidden word hidden in it, and any word that the lists lack. A new question
 about a survivor, or a new sulk, also needs a telling phrase in src/narration.tests or
 src/manners.tests. An edit to the verse changes what seeds give, so renew the transcripts in
-test/golden/ and the checksum in test/run.sh.
+test/golden/ and the checksums in test/run.sh.

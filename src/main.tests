@@ -495,3 +495,45 @@ test "a name that hides the word doesn't count against a player, or let them off
     expect lines_of(run.stdout) == expected
   })
 }
+
+test "a guest only says “Hello.” to a plant whose name hides the word" with scenarios {
+  with_tool(() => {
+    expect printed("poem car called Oscar seed 1") == transcript("named_hides_word")
+  })
+}
+
+test "a name may end in “seed seven”, and still be followed by a seed" with scenarios {
+  with_tool(() => {
+    expect printed("poem pie called Audrey seed seven seed +3") == transcript("named_seed_seven")
+  })
+}
+
+test "help lists every request" with scenarios {
+  with_tool(() => { expect printed("help") == transcript("help") })
+}
+
+test "a seed by itself asks for a poem, and exit ends a session" with scenarios {
+  with_tool(() => {
+    expect run_command("", "sonnet\nseed -4\nexit\npoem\n") == CommandResult {
+      stdout: transcript("poem_on_stdin"),
+      stderr: "flytrap: I don't know how to “sonnet”. Try “help”.\n",
+    }
+  })
+}
+
+test "a seed that's too large is refused" with scenarios {
+  with_tool(() => {
+    run = run_command("poem seed 9223372036854775808")
+    expect run.exit_code == 2 and run.stdout == "" and run.stderr.contains("whole number")
+  })
+}
+
+test "long swerves and a long, fatal goodbye are each wrapped at their own indent" with scenarios {
+  with_tool(() => {
+    input = "hot mud\nte a, naïve brown water that has been standing about in a pot since Tuesday\n"
+      + "a b c d e f g h i j k l m n o p\n{"um ".repeat(17)}\n \n"
+      + "Well, I must be off now, and many thanks for the unteateable cake\n"
+    expect run_command("play tea seed 5", input)
+      == CommandResult { stdout: transcript("play_wrapped"), stderr: be_more_desperate(["1 word"]) }
+  })
+}

@@ -29,7 +29,8 @@ echo | cat first - | cmp - asked
   END { if (poems != 20000) { print "only " poems " fair poems"; exit 1 } }
 '
 
-# A seed keeps its verse. This sum should only change when the verse itself is edited.
+# A seed keeps its verse. These sums should only change when the verse itself is edited.
+test "$("$PROGRAM" book 14 seed 10 | cksum)" = "2890211603 25967"
 test "$("$PROGRAM" book 2000 seed 1 | cksum)" = "2779125435 3832895"
 
 # A reply of a million words is printed whole, and the trap hears the end of a longer one.
