@@ -73,60 +73,55 @@ fn play_visit(edit visitors: Book, word: Word?, edit input: io.Reader) {
   visitors.record(arrival, fate)
 }
 
+fn host_visit(edit visitors: Book, word: Word?, is_played: Bool, edit input: io.Reader) {
+  if is_played {
+    play_visit(edit visitors, word, edit input)
+  } else {
+    print_visit(edit visitors, word)
+  }
+}
+
 fn answer(asked: Request, edit input: io.Reader)
     uses Console.print, Random, Stdin, files.read, Terminal, Log {
   // Besides its poems, an answer has only the seed, and in a book the dividers and the register.
-  claim if asked is :poem(_, _, _) {
-    print_visit.calls.size == 1 and Console.print.calls.size == 2
-  }
-
-  claim if asked is :book(size, _, _) {
-    print_visit.calls.size == size and Console.print.calls.size == 2 * size + 2
-  }
-
-  claim if succeeds and asked is :play(_, _, _) { play_visit.calls.size == 1 }
-  claim if succeeds and asked is :play_book(size, _, _) { play_visit.calls.size == size }
-
-  claim before open_book(given, given_name) {
-    asked is :poem(_, name, seed)
-        | :book(_, name, seed)
-        | :play(_, name, seed)
-        | :play_book(_, name, seed)
-      and given == seed
-      and given_name == name
-  }
-
-  match asked {
-    :poem(word, name, seed) => {
-      var visitors = open_book(seed, name)
-      print_visit(edit visitors, word)
+  claim if asked is :verse(order) and not order.is_played {
+    match order.form {
+      :visit(_) => print_visit.calls.size == 1 and Console.print.calls.size == 2
+      :book(size) => print_visit.calls.size == size and Console.print.calls.size == 2 * size + 2
     }
-    :book(size, name, seed) => {
-      var visitors = open_book(seed, name)
+  }
+
+  claim if succeeds and asked is :verse(order) and order.is_played {
+    play_visit.calls.size == if order.form is :book(size) { size } else { 1 }
+  }
+
+  claim before open_book(seed, name) {
+    asked is :verse(order) and seed == order.seed and name == order.name
+  }
+
+  order = match asked {
+    :verse(wanted) => wanted
+    :help => return Console.print(request.help())
+    :quit => return
+  }
+
+  var visitors = open_book(order.seed, order.name)
+  match order.form {
+    :visit(word) => host_visit(edit visitors, word, order.is_played, edit input)
+    :book(size) => {
       for done in 0..size {
-        invariant print_visit.calls.size == done and Console.print.calls.size == 2 * done + 1
+        invariant if order.is_played {
+          play_visit.calls.size == done
+        } else {
+          print_visit.calls.size == done and Console.print.calls.size == 2 * done + 1
+        }
 
-        print_visit(edit visitors, none)
+        host_visit(edit visitors, none, order.is_played, edit input)
         Console.print(divider)
       }
 
       Console.print(visitors.register())
     }
-    :play(word, name, seed) => {
-      var visitors = open_book(seed, name)
-      play_visit(edit visitors, word, edit input)
-    }
-    :play_book(size, name, seed) => {
-      var visitors = open_book(seed, name)
-      for _ in 0..size {
-        play_visit(edit visitors, none, edit input)
-        Console.print(divider)
-      }
-
-      Console.print(visitors.register())
-    }
-    :help => Console.print(request.help())
-    :quit => {}
   }
 }
 

@@ -5,13 +5,12 @@ import ./words
 
 pub type GuestCount = Int where it >= 1
 
-pub type Request =
-  | poem(word: Word?, name: Name?, seed: Int?)
-  | book(size: GuestCount, name: Name?, seed: Int?)
-  | play(word: Word?, name: Name?, seed: Int?)
-  | play_book(size: GuestCount, name: Name?, seed: Int?)
-  | help
-  | quit
+pub type Form = visit(word: Word?) | book(size: GuestCount)
+
+// The verse that's asked for. If it's played, the user takes the part of each guest.
+pub data Order { form: Form, is_played: Bool, name: Name?, seed: Int? }
+
+pub type Request = verse(Order) | help | quit
 
 pub type Refusal =
   | unknown_request(Text)
@@ -99,17 +98,15 @@ pub fn parse(line: Str) -> Request {
   var parts = lowered.words().list()
   seed = take_seed(edit parts)
   name = take_name(edit parts, line)
-  match parts {
-    [] | ["poem"] => :poem(none, name, seed)
-    ["poem", word] => :poem(find_word(word), name, seed)
-    ["book"] => :book(usual_book_size, name, seed)
-    ["book", size] => :book(parse_size(size), name, seed)
-    ["play"] => :play(none, name, seed)
-    ["play", "book"] => :play_book(usual_book_size, name, seed)
-    ["play", "book", size] => :play_book(parse_size(size), name, seed)
-    ["play", word] => :play(find_word(word), name, seed)
-    ["help" | "--help" | "-h"] if name is none => :help
-    ["quit" | "exit"] if name is none => :quit
+  form: Form = match parts {
+    ["help" | "--help" | "-h"] if name is none => return :help
+    ["quit" | "exit"] if name is none => return :quit
+    ["book"] | ["play", "book"] => :book(usual_book_size)
+    ["book", size] | ["play", "book", size] => :book(parse_size(size))
+    [] | ["poem" | "play"] => :visit(none)
+    ["poem" | "play", word] => :visit(find_word(word))
     else => fail Refusal.unknown_request(line.trim())
   }
+
+  :verse(Order { form, is_played: parts is ["play", ..], name, seed })
 }

@@ -1,7 +1,28 @@
+fn order_in(line: Str) -> Order {
+  :verse(order) = parse(line) else panic("it's not a request for verse")
+  order
+}
+
+fn name_and_seed(line: Str) -> (Text?, Int?) {
+  order = order_in(line)
+  (order.name?.text, order.seed)
+}
+
+// An order with no name.
+fn unplayed(form: Form, seed: Int? = none) -> Order {
+  Order { form, is_played: false, name: none, seed }
+}
+
+fn played(form: Form, seed: Int? = none) -> Order {
+  Order { form, is_played: true, name: none, seed }
+}
+
+const tea = words.all.first_where(word => word.name == "tea") else panic("there's no tea")
+
 test "a poem may have a word and a seed, in any capitals" {
-  expect parse(each("poem", "", "  ")) is :poem(none, none, none)
-  expect parse("poem seed -4") is :poem(none, none, some(-4))
-  expect parse("  Poem TEA  seed 7 ") is :poem(some(word), none, some(7)) and word.name == "tea"
+  expect order_in(each("poem", "", "  ")) == unplayed(:visit(none))
+  expect order_in("poem seed -4") == unplayed(:visit(none), seed: -4)
+  expect order_in("  Poem TEA  seed 7 ") == unplayed(:visit(tea), seed: 7)
 }
 
 test "a request that makes no sense is refused" {
@@ -13,8 +34,8 @@ test "a request that makes no sense is refused" {
 }
 
 test "a book has any number of guests from 1 up" {
-  expect parse("book") is :book(6, none, none)
-  expect parse("book 1 seed 2") is :book(1, none, some(2))
+  expect order_in("book") == unplayed(:book(6))
+  expect order_in("book 1 seed 2") == unplayed(:book(1), seed: 2)
   expect parse("book {each("0", "-1", "tea", "9223372036854775808")}") fails :bad_size(_)
 }
 
@@ -44,26 +65,19 @@ test "a number is taken just when it's within the limits that a refusal gives" (
 }
 
 test "play takes what poem does, and is refused in the same ways" {
-  expect parse("play") is :play(none, none, none)
-  expect parse(" Play TEA seed 7") is :play(some(word), none, some(7)) and word.name == "tea"
+  expect order_in("play") == played(:visit(none))
+  expect order_in(" Play TEA seed 7") == played(:visit(tea), seed: 7)
   expect parse("play tea cake") fails :unknown_request("play tea cake")
   expect parse("play coffee") fails :unknown_word("coffee")
   expect parse("play seed x") fails :bad_seed("x")
 }
 
 test "play book takes what book does, and is refused in the same ways" {
-  expect parse("play book") is :play_book(6, none, none)
-  expect parse("play book seed 2") is :play_book(6, none, some(2))
-  expect parse("PLAY BOOK 1 seed 2") is :play_book(1, none, some(2))
+  expect order_in("play book") == played(:book(6))
+  expect order_in("play book seed 2") == played(:book(6), seed: 2)
+  expect order_in("PLAY BOOK 1 seed 2") == played(:book(1), seed: 2)
   expect parse("play book {each("0", "-1", "tea", "9223372036854775808")}") fails :bad_size(_)
   expect parse("play book 2 3") fails :unknown_request("play book 2 3")
-}
-
-fn name_and_seed(line: Str) -> (Text?, Int?) {
-  asked = parse(line)
-  :poem(_, name, seed) | :book(_, name, seed) | :play(_, name, seed) | :play_book(_, name, seed) =
-    asked else panic("it's not a request for verse")
-  (name?.text, seed)
 }
 
 test "any poem, book or play may have a name, before any seed" {
