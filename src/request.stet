@@ -19,6 +19,9 @@ pub type Refusal =
   | bad_seed(Text)
   | bad_name(BadName)
 
+// The words of a line, sorted into "COMMAND called NAME seed SEED", and still as they were typed.
+data Clauses { command: [Str], name: [Str]?, seed: Str? }
+
 const usual_book_size = 6
 
 pub Refusal is Shown {
@@ -70,35 +73,42 @@ fn starts_as_number(word: Str) -> Bool {
   word.bytes is ['0'..='9', ..] | ['+' | '-', '0'..='9', ..]
 }
 
-// Takes a final "seed N" off a request.
-fn take_seed(edit parts: List<Str>) -> Int? {
-  ["seed", digits] = parts.last_items(2) else return none
+// A seed is the last word, and a name is all between the first "called" and any seed.
+fn find_clauses(typed: [Str]) -> Clauses {
+  called = typed.find_where(word => word.equals_no_case_ascii("called")) else typed.size
 
-  // A name may end as "The Seed Eater" does.
-  if parts[..parts.size - 2].has("called") and not starts_as_number(digits) { return none }
+  var end = typed.size, seed: Str? = none
+  if typed is [.., keyword, last] and keyword.equals_no_case_ascii("seed") {
+    // A name may end as "The Seed Eater" does.
+    is_in_name = called < typed.size - 2 and not starts_as_number(last)
+    if not is_in_name { (end, seed) = (typed.size - 2, last) }
+  }
 
-  seed = digits.to_int() else fail Refusal.bad_seed(digits)
-  parts.truncate(parts.size - 2)
-  seed
+  if called >= end { return Clauses { command: typed[..end], name: none, seed } }
+  Clauses { command: typed[..called], name: typed[called + 1..end], seed }
 }
 
-// Takes "called NAME" off a request. The parts are in lower case, so the name comes from the line.
-fn take_name(edit parts: List<Str>, line: Str) -> Name? {
-  called = try parts.find("called")
-  typed = line.words().list()[called + 1..parts.size]
-  name = Name(typed) catch reason { fail Refusal.bad_name(reason) }
-  parts.truncate(called)
-  name
+fn parse_seed(typed: Str) -> Int {
+  typed.to_int() else fail Refusal.bad_seed(typed.lower_ascii())
+}
+
+fn parse_name(typed: [Str]) -> Name {
+  Name(typed) catch reason { fail Refusal.bad_name(reason) }
 }
 
 pub fn parse(line: Str) -> Request {
   from constants
 
-  lowered = line.lower_ascii()
-  var parts = lowered.words().list()
-  seed = take_seed(edit parts)
-  name = take_name(edit parts, line)
-  form: Form = match parts {
+  typed = line.words().list()
+  clauses = find_clauses(typed)
+
+  // A line with several faults is refused for its seed first, and then for its name.
+  seed = clauses.seed.map(parse_seed)
+  name = clauses.name.map(parse_name)
+
+  // No command has four words, so the rest of a long line needn't be copied to refuse it.
+  command = clauses.command.first_items(4).map(word => word.lower_ascii())
+  form: Form = match command {
     ["help" | "--help" | "-h"] if name is none => return :help
     ["quit" | "exit"] if name is none => return :quit
     ["book"] | ["play", "book"] => :book(usual_book_size)
@@ -108,5 +118,5 @@ pub fn parse(line: Str) -> Request {
     else => fail Refusal.unknown_request(line.trim())
   }
 
-  :verse(Order { form, is_played: parts is ["play", ..], name, seed })
+  :verse(Order { form, is_played: command is ["play", ..], name, seed })
 }

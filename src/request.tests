@@ -105,6 +105,16 @@ test "the rest of a request with a name is refused as it is without" {
   )
 }
 
+test "a line with several faults is refused for its seed, then its name, and then the rest" {
+  expect parse("poem orange called R2 seed 1X") fails :bad_seed("1x")
+  expect parse("poem orange called R2 seed 1") fails :bad_name(_)
+  expect parse("poem ORANGE called Bob seed 1") fails :unknown_word("orange")
+}
+
+test "a last “called” that follows “seed” is a bad seed, and doesn't begin a name" {
+  expect parse("poem seed called") fails :bad_seed("called")
+}
+
 table Piece | text: Str | is_digit: Bool {
   zero      | "0"       | true
   seven     | "7"       | true
