@@ -2,150 +2,22 @@
 import server/scenarios { CommandResult, becomes_true, run_command, start_command }
 import ./guests
 import ./player
-import ./reader { expect_fair_poem, expect_fitting_enquiry }
+import ./reader { expect_fitting_enquiry }
 import ./words
 
-fn with_tool(scene: fn()) { scenarios.run(main, autostart: false, scene) }
+const transcripts = embed "../test/golden/"
 
-fn printed(arguments: Str) -> Text {
+pub fn with_tool(scene: fn()) { scenarios.run(main, autostart: false, scene) }
+
+pub fn printed(arguments: Str) -> Text {
   run = run_command(arguments)
   expect run.exit_code == 0 and run.stderr == ""
   run.stdout
 }
 
-fn lines_of(text: Str) -> List<Text> { text.lines().map(line => "{line}") }
+pub fn lines_of(text: Str) -> List<Text> { text.lines().map(line => "{line}") }
 
-test "a poem about a chosen word is fair, heading and all" with scenarios {
-  with_tool(() => {
-    for word in words.all {
-      for seed in 1..=4 {
-        _ = expect_fair_poem(lines_of(printed("poem {word} seed {seed}")), word.name)
-      }
-    }
-  })
-}
-
-test "the seed that's printed brings the same poem back" with scenarios {
-  with_tool(() => {
-    first = printed("poem")
-    seed = first.lines()[0].trim_chars(ascii_set("[]"))
-    expect printed("poem {seed}") == first
-    expect words.all.count(word => printed("poem {word} {seed}") == first) == 1
-    expect printed("poem").lines()[1..] != first.lines()[1..]
-  })
-}
-
-test "a book has as many poems as were asked for, and then the register" with scenarios {
-  with_tool(() => {
-    text = printed("book 4 seed 9")
-    expect text == printed("book 4 seed 9") and text.starts_with(printed("poem seed 9"))
-
-    parts = text.split_text("* * *").list()
-    expect parts.map(part => part.count("“One.”")) == [1, 1, 1, 1, 0]
-    expect parts[4].trim().starts_with("THE VISITORS' BOOK")
-  })
-}
-
-test "a guest doesn't contradict the poem before" with scenarios {
-  with_tool(() => {
-    (seed, line) = each(
-      (77, "    “Was Lady Mayhew here this week?"),
-      (122, "     I'm told she planned to call today.”"),
-      (43, "and bowed, from habit, all around."),
-      (55, "and found the Book of Jonah tame."),
-    )
-
-    expect printed("book 2 seed {seed}").lines().has(line)
-  })
-}
-
-test "each line of input is answered, a refusal isn't the end, and quit is" with scenarios {
-  with_tool(() => {
-    input = "poem seed 1\npoem orange\nbook 2 seed 3\r\nquit\npoem\n"
-    run = run_command("", input: input)
-    expect run.exit_code == 0
-    expect run.stdout == "{printed("poem seed 1")}\n{printed("book 2 seed 3")}\n"
-    expect run.stderr.starts_with("flytrap: I have no rhymes for “orange”.")
-    expect run_command("", input: "") == CommandResult {}
-  })
-}
-
-test "at a terminal, it says what to ask for, and answers each line as it comes" with scenarios {
-  with_tool(() => {
-    session = start_command("", has_terminal: true)
-    expect becomes_true(1s, () => session.terminal_output().contains("book N"))
-    session.type_text("\n")
-    expect becomes_true(1s, () => session.terminal_output().contains("“One.”"))
-    session.type_text("quit\n")
-    expect session.wait_for_exit(1s) == 0
-  })
-}
-
-test "with the output going elsewhere, the title and help stay at the terminal" with scenarios {
-  with_tool(() => {
-    session = start_command("", has_piped_output: true, has_terminal: true)
-    opening = "DON'T SAY IT TWICE\n\n{printed("help")}\n"
-    expect becomes_true(1s, () => session.terminal_output().replace("\r", "") == opening)
-    session.type_text("poem seed 1\nhelp\nquit\n")
-    expect session.wait_for_exit(1s) == 0
-    expect session.stdout() == "{printed("poem seed 1")}\n{printed("help")}\n"
-  })
-}
-
-table Exchange | typed: Str {
-  poem         | "poem seed 1\n"
-  book         | "book 2 called Bob seed 2\n"
-  play         | "play tea seed 5\nmud\nhot mud\ninstead\n"
-  unfinished   | "play book seed 3\nquit\n"
-  help         | "help\n"
-  refused      | "sonnet\n"
-}
-
-type Session = List<Exchange> where it.size <= 6
-
-test "a session saves the same output, whether it's typed at a terminal or piped in" (
-  exchanges: Session,
-) with scenarios {
-  input = exchanges.map(exchange => exchange.typed).join("") + "quit\n"
-  with_tool(() => {
-    piped = run_command("", input)
-    typed = start_command("", has_piped_output: true, has_terminal: true)
-    typed.type_text(input)
-    expect typed.wait_for_exit(1s) == piped.exit_code and typed.stdout() == piped.stdout
-  })
-}
-
-test "help, and a refusal" with scenarios {
-  with_tool(() => {
-    expect printed("--help").contains("poem WORD")
-    expect run_command("sonnet") == CommandResult {
-      exit_code: 2,
-      stderr: "flytrap: I don't know how to “sonnet”. Try “help”.\n",
-    }
-  })
-}
-
-test "a refusal is one line, whatever was typed" with scenarios {
-  with_tool(() => {
-    request =
-      each("'a\nb'", "poem 'a\u{1b}[2J'", "book 0", "poem seed x", "poem called 'a\u{1b}[2J'")
-    run = run_command(request)
-    expect run.exit_code == 2 and run.stdout == "" and run.stderr.ends_with("\n")
-    expect run.stderr.bytes.count(byte => byte < 32) == 1
-  })
-}
-
-test "a reader that goes away ends the tool with 141" with scenarios {
-  with_tool(() => {
-    process = start_command(each("poem", "play"), piped_input: "quit\n".bytes)
-    process.close_output()
-    expect process.wait_for_exit(1m) == 141 and not process.stderr().contains("couldn't write")
-  })
-}
-
-const transcripts = embed "../test/golden/"
-
-fn transcript(name: Str) -> Text {
+pub fn transcript(name: Str) -> Text {
   (_, bytes) = transcripts.first_where(file => file.0 == "{name}.txt") else panic("no such file")
   bytes.utf8_lossy()
 }
@@ -250,17 +122,6 @@ test "a played book that's unfinished has no register" with scenarios {
     expect run.exit_code == 1 and run.stderr == unfinished
     expect run.stdout.ends_with("“They'd make a lovely...\n")
     expect transcript("book").starts_with(run.stdout)
-  })
-}
-
-test "help lists the played requests, and a bad one is refused" with scenarios {
-  with_tool(() => {
-    help = printed("help")
-    expect ["play", "play WORD", "play book", "play book N"].all(
-      form => help.contains("\n{form}  ")
-    )
-    expect run_command("play book 0") == run_command("book 0")
-    expect run_command("play coffee") == run_command("poem coffee")
   })
 }
 
@@ -469,21 +330,6 @@ test "on standard input, a name lasts for one request" with scenarios {
   })
 }
 
-test "a name that's missing or won't do is refused" with scenarios {
-  with_tool(() => {
-    (request, complaint) = each(
-      ("poem called R2D2 seed 1", "“R2D2” won't do"),
-      ("book called Audrey the Very Hungry", "at most 3 words"),
-      ("play called seed 5", "missing"),
-      ("poem called The Seed Café", "“Café” won't do"),
-    )
-
-    run = run_command(request)
-    expect run.exit_code == 2 and run.stdout == ""
-    expect run.stderr.contains("name") and run.stderr.contains(complaint)
-  })
-}
-
 test "a name that hides the word doesn't count against a player, or let them off" with scenarios {
   with_tool(() => {
     replies = safe_replies(each(0, 2, 7), 2) + ["a cart"]
@@ -505,26 +351,6 @@ test "a guest only says “Hello.” to a plant whose name hides the word" with 
 test "a name may end in “seed seven”, and still be followed by a seed" with scenarios {
   with_tool(() => {
     expect printed("poem pie called Audrey seed seven seed +3") == transcript("named_seed_seven")
-  })
-}
-
-test "help lists every request" with scenarios {
-  with_tool(() => { expect printed("help") == transcript("help") })
-}
-
-test "a seed by itself asks for a poem, and exit ends a session" with scenarios {
-  with_tool(() => {
-    expect run_command("", "sonnet\nseed -4\nexit\npoem\n") == CommandResult {
-      stdout: transcript("poem_on_stdin"),
-      stderr: "flytrap: I don't know how to “sonnet”. Try “help”.\n",
-    }
-  })
-}
-
-test "a seed that's too large is refused" with scenarios {
-  with_tool(() => {
-    run = run_command("poem seed 9223372036854775808")
-    expect run.exit_code == 2 and run.stdout == "" and run.stderr.contains("whole number")
   })
 }
 
