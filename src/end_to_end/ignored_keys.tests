@@ -20,15 +20,17 @@ test "an arrow key isn't heard as a letter or printed, and doesn't spoil a quit"
     input = "hot mud \u{1b}[Cat home\n\u{1b}[Aa very small\tstriped \u{1b}[1;5Catlas\u{1b}[3~\n"
       + "a\u{1} lion, but \u{1b}OHon a budget\u{1b}\nqu\u{1b}[Dit\n"
     expect run_command("play cat seed 5", input)
-      == CommandResult { exit_code: 1, stdout: transcript("keys_safe"), stderr: unfinished }
+      == CommandResult { exit_code: 1, stdout: transcript("play_keys_safe"), stderr: unfinished }
   })
 }
 
 test "an arrow key doesn't count as a word, or hide the forbidden one" with scenarios {
   with_tool(() => {
     input = "mud \u{1b}[D \u{1b}OP\nhot mud\nins\u{2}te\u{1b}[Dad, some mud\n"
-    expect run_command("play tea seed 5", input)
-      == CommandResult { stdout: transcript("keys_fatal"), stderr: be_more_desperate(["2 words"]) }
+    expect run_command("play tea seed 5", input) == CommandResult {
+      stdout: transcript("play_keys_fatal"),
+      stderr: be_more_desperate(["2 words"]),
+    }
   })
 }
 

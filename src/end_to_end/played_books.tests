@@ -16,7 +16,8 @@ test "in a played book, the next guest and the register go by what happened in p
     with scenarios {
   with_tool(() => {
     input = "old sea water\na drumstick, please\nbaked goods\na piece of cake\n"
-    expect run_command("play book 2 seed 12", input) == CommandResult { stdout: transcript("book") }
+    expect run_command("play book 2 seed 12", input)
+      == CommandResult { stdout: transcript("play_book") }
   })
 }
 
@@ -25,7 +26,7 @@ test "a played book that's unfinished has no register" with scenarios {
     run = run_command("play book 2 seed 12", "old sea water\na drumstick, please\n")
     expect run.exit_code == 1 and run.stderr == unfinished
     expect run.stdout.ends_with("“They'd make a lovely...\n")
-    expect transcript("book").starts_with(run.stdout)
+    expect transcript("play_book").starts_with(run.stdout)
   })
 }
 

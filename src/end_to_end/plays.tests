@@ -41,7 +41,8 @@ fn expect_play_as_modelled(seed: Int, replies: [Text]) -> Bool {
 test "a player who never says the word gets away" with scenarios {
   with_tool(() => {
     input = "hot mud\nboiled bay leaves\nquite a strong brew\nwhat you pour on knees\nToodle-oo\n"
-    expect run_command("play tea seed 5", input) == CommandResult { stdout: transcript("escape") }
+    expect run_command("play tea seed 5", input)
+      == CommandResult { stdout: transcript("play_escape") }
   })
 }
 
@@ -60,12 +61,12 @@ test "a careful player gets away, even where the unplayed guest slipped" with sc
 test "a swerve or a goodbye that hides the word is fatal, even if it's too short" with scenarios {
   with_tool(() => {
     expect run_command("play tea seed 3", "hot brown puddle\nInstead, mud\n")
-      == CommandResult { stdout: transcript("swerve_fatal") }
+      == CommandResult { stdout: transcript("play_swerve_fatal") }
 
     input = "tin jaguar\nbox on wheels\na bus, but small\na horse with no horse\n"
       + "the thing that goes brum brum\nTake cAre of you!\n"
     expect run_command("play car seed 8", input)
-      == CommandResult { stdout: transcript("goodbye_fatal") }
+      == CommandResult { stdout: transcript("play_goodbye_fatal") }
   })
 }
 
@@ -74,7 +75,7 @@ test "a reply that's too short is asked for again, and others are printed as typ
     input = "help\n  ripe   nectarine \ninky stick\n\n$he has \{ink}\na thing that writes\n"
       + "a quill, or a quill\n"
     expect run_command("play pen seed 2", input) == CommandResult {
-      stdout: transcript("too_short"),
+      stdout: transcript("play_too_short"),
       stderr: be_more_desperate(["2 words", "3 words", "3 words"]),
     }
   })
@@ -106,7 +107,7 @@ test "at a terminal, a player sees the lead-in and then how many words to type" 
 
     piped = start_command("play tea seed 2", has_piped_output: true, has_terminal: true)
     piped.type_text("hot mud\nquit\n")
-    expect piped.wait_for_exit(1s) == 1 and piped.stdout() == transcript("quit")
+    expect piped.wait_for_exit(1s) == 1 and piped.stdout() == transcript("play_quit")
   })
 }
 
@@ -138,7 +139,7 @@ test "a reply of any length is wrapped, at any turn, whether or not it's fatal" 
 test "quit, or the end of the input, leaves the visit unfinished" with scenarios {
   with_tool(() => {
     input = "hot mud\n" + each("QUIT\nboiled bay leaves\n", " quit\t\r\npoem\n", "")
-    stopped = CommandResult { exit_code: 1, stdout: transcript("quit"), stderr: unfinished }
+    stopped = CommandResult { exit_code: 1, stdout: transcript("play_quit"), stderr: unfinished }
     expect run_command("play tea seed 2", input) == stopped
     expect run_command("", "play tea seed 2\n{input}") == stopped
   })
@@ -147,7 +148,7 @@ test "quit, or the end of the input, leaves the visit unfinished" with scenarios
 test "after a play on standard input, the next line is a request again" with scenarios {
   with_tool(() => {
     run = run_command("", "play tea seed 7\nsteam-pudding\nplay coffee\n")
-    expect run.exit_code == 0 and run.stdout == transcript("on_stdin")
+    expect run.exit_code == 0 and run.stdout == transcript("play_on_stdin")
     expect run.stderr.starts_with("flytrap: I have no rhymes for “coffee”.")
   })
 }
