@@ -2,14 +2,21 @@
 # Tests the output and exit codes of the built program, $PROGRAM. It runs in an empty folder.
 set -eu
 
+# Takes the exit code that the program has to end with, and then its arguments. It leaves the
+# program's standard error in the file err.
+expect_exit() {
+  expected=$1; shift
+  code=0
+  "$PROGRAM" "$@" 2> err || code=$?
+  test "$code" = "$expected" || { echo "'$*' exited with $code, and not $expected" >&2; exit 1; }
+}
+
 "$PROGRAM" poem tea seed 7 > first
 "$PROGRAM" poem tea seed 7 > second
 cmp first second
 grep -q 'murmured, “One.”$' first
 
-code=0
-"$PROGRAM" poem orange > out 2> err || code=$?
-test "$code" = 2
+expect_exit 2 poem orange > out
 test ! -s out
 grep -q 'no rhymes for “orange”' err
 
@@ -58,16 +65,12 @@ test "$(grep -c '^“Two.”$' out)" = 20000
 test "$(grep -c '(stayed for dinner)$' out)" = 20000
 
 # A failed read isn't taken for the end of the input.
-code=0
-"$PROGRAM" play seed 1 < . > out 2> err || code=$?
-test "$code" = 2
+expect_exit 2 play seed 1 < . > out
 
 # Takes the input, and then the arguments.
 expect_loss_reported() {
   input=$1; shift
-  code=0
-  printf "$input" | "$PROGRAM" "$@" > /dev/full 2> err || code=$?
-  test "$code" = 101 || { echo "lost output, and exited with $code"; exit 1; }
+  printf "$input" | expect_exit 101 "$@" > /dev/full
   test "$(grep -c "couldn't write its standard output" err)" = 1
 }
 
@@ -78,9 +81,7 @@ expect_loss_reported 'book seed 1\nplay tea seed 5\n'
 expect_loss_reported 'quit\n' play tea seed 5
 
 # It's reported if the input then can't be read, too.
-code=0
-"$PROGRAM" play seed 1 < . > /dev/full 2> err || code=$?
-test "$code" = 101
+expect_exit 101 play seed 1 < . > /dev/full
 grep -q "couldn't write its standard output" err
 
 # A closed pipe isn't, even if its signal is ignored. `yes` fills the pipe until it's closed.
