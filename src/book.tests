@@ -1,4 +1,4 @@
-import ./reader { expect_fair_poem, expect_fitting_enquiry }
+import ./reader { expect_fair_poem, expect_fitting_enquiry, word_let_drop }
 
 // What a reader can tell from a page.
 data Visit {
@@ -10,12 +10,6 @@ data Visit {
   // How many visits back the guest who's asked after came.
   looks_back: Int?,
   was_asked_after: Bool = false,
-}
-
-fn word_on(page: [Text]) -> Text {
-  murmur = page.find_where(line => line.ends_with("“One.”")) else panic("the plant never counted")
-  last = page[murmur - 2].cut_last(' ').1 else panic("a guest's line is indented")
-  last.trim_suffix(".”").lower_ascii()
 }
 
 // A name means the guest whom the headings and the register call by just that name, unless the poem
@@ -34,7 +28,8 @@ fn read_book(seed: Int, size: Int) -> List<Visit> {
   var book = Book(seed), visits = List<Visit>(), headings = Set<Text>()
   for _ in 0..size {
     page = book.next_page(none)
-    word = word_on(page)
+    text = page.join("\n")
+    word = word_let_drop(text).name
     was_eaten = expect_fair_poem(page, word)
     expect not headings.has(page[0])
     headings.add(page[0])
@@ -45,7 +40,6 @@ fn read_book(seed: Int, size: Int) -> List<Visit> {
     full_name = guest.name + if generation > 1 { " No. {generation}" } else { "" }
     expect page[..3] == [full_name.upper_ascii(), guest.description, ""]
 
-    text = page.join("\n")
     named = guests.all.filter(other => text.contains(other.name))
     expect named.size <= 1 and (visits.size != 1 or named.size == 1)
     var looks_back: Int? = none
@@ -139,7 +133,7 @@ test "a name adds a greeting to each page, heads the register, and changes nothi
   var named = Book(seed, Name(typed.words().list())), unnamed = Book(seed)
   for _ in 0..size {
     var expected = unnamed.next_page(none)
-    word = word_on(expected)
+    word = word_let_drop(expected.join("\n")).name
     greeting = if typed.lower_ascii().contains(word) { "Hello." } else { "Hello, {typed}." }
     expected.insert(7, "    “{greeting}”")
     expect named.next_page(none) == expected

@@ -1,7 +1,7 @@
 // A plain model of a played visit, which works from the printed lines of the unplayed one.
 import ./guests
 import ./manners
-import ./words
+import ./reader { guest_who_arrived, word_let_drop }
 
 pub data Played {
   lines: List<Text> = [],
@@ -91,7 +91,7 @@ fn Played.turn(edit self, edit replies: List<Text>, word: Str, needed: Int, inde
 // Where the unplayed guest slipped, their poem doesn't show how the plant would have lost count. So
 // that's taken from `actual`, if it's a way in which the plant can.
 fn getaway_in(actual: Str) -> List<Text> {
-  guest = guests.all.first_where(guest => actual.contains(guest.arrival[0])) else panic("no guest")
+  guest = guest_who_arrived(actual)
   lapses = manners.all.flat_map(manner => manner.lapses)
   lapse = lapses.first_where(lapse => actual.contains(lapse[0])) else panic("it never lost count")
   ending: List<Str> = ["", lapse[0], lapse[1], lapse[2], lapse[3], guest.getaway.0, guest.getaway.1]
@@ -100,8 +100,7 @@ fn getaway_in(actual: Str) -> List<Text> {
 
 // Uses up as many of the replies as the visit reads.
 pub fn model(unplayed: Str, edit replies: List<Text>, actual: Str) -> Played {
-  word = words.all.first_where(word => unplayed.contains(" {word.name.upper_ascii()}.”"))
-    else panic("nobody let a word drop")
+  word = word_let_drop(unplayed)
   baits = word.gentle_baits + word.pressing_baits
 
   var played = Played {}, last_count = 1, is_guest_speaking = false

@@ -2,7 +2,24 @@
 import ./guests { Guest }
 import ./manners
 import ./narration
+import ./verse { Word }
 import ./words
+
+pub fn guest_who_arrived(poem: Str) -> Guest {
+  from constants
+
+  guests.all.first_where(guest => poem.contains(guest.arrival[0])) else panic("nobody arrived")
+}
+
+// The word in capitals that ends the guest's speech, just before the couplet with “One.”
+pub fn word_let_drop(poem: Str) -> Word {
+  from constants
+
+  lines = poem.lines()
+  murmur = lines.find_where(line => line.ends_with("“One.”")) else panic("the plant never counted")
+  words.all.first_where(word => lines[murmur - 2].ends_with(" {word.name.upper_ascii()}.”"))
+    else panic("nobody let a word drop")
+}
 
 // Each setup is answered by its own reply, and no swerve comes after a more desperate one.
 fn expect_worsening_duel(printed: [Text], name: Str) {
@@ -38,8 +55,7 @@ pub fn expect_fair_poem(lines: [Text], word: Str) -> Bool {
 
   // The guest who arrived then sees the danger.
   text = printed.join("\n")
-  guest =
-    guests.all.first_where(guest => text.contains(guest.arrival[0])) else panic("nobody arrived")
+  guest = guest_who_arrived(text)
   expect narration.alarms.any(alarm => guest.fill_in(alarm.1) == printed[first + 4])
 
   has_lost_count = text.contains("lost my count") or text.contains("lost its count")

@@ -1,10 +1,9 @@
 // A book in which the user plays each guest.
 import server/scenarios { CommandResult, run_command }
 import ../book { Book }
-import ../guests
 import ../main { as_input, lines_of, printed, safe_replies, transcript, unfinished, with_tool }
 import ../player
-import ../reader { expect_fitting_enquiry }
+import ../reader { expect_fitting_enquiry, guest_who_arrived }
 import ../words
 
 const between_pages = "\n\n                * * *\n\n"
@@ -53,11 +52,7 @@ test "a played book tells what became of each guest, in the unplayed verse while
 
     pages = run.stdout.split_text(between_pages).list()
     expect pages.size == slips.size + 1
-    callers = pages[..slips.size].map(
-      page => guests.all.first_where(guest => page.contains(guest.arrival[0]))
-        else panic("nobody came")
-    )
-
+    callers = pages[..slips.size].map(page => guest_who_arrived(page))
     register = pages[slips.size].lines()
     for i, guest in callers {
       expect pages[i].ends_with("“Two.”") == is_eaten[i]
