@@ -1,4 +1,4 @@
-import ./prosody { expect_that }
+import ./expectations { expect_that }
 import ./stanzas { expect_sound, expect_sound_quatrain }
 
 test "all that the plant says scans, rhymes and is harmless" {

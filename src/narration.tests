@@ -1,6 +1,6 @@
+import ./expectations { expect_that }
 import ./guests
 import ./manners
-import ./prosody { expect_that }
 import ./stanzas { expect_sound }
 
 test "the narration scans, rhymes and is harmless" {

@@ -1,5 +1,6 @@
 // An ear for the tests: it judges metre and rhyme by hand-written lists, and panics at a word
 // that they don't have, so that nothing passes by guesswork.
+import ./expectations { expect_that }
 
 const stress_list: [u8] = embed "../test/stresses.txt"
 const weak_list: [u8] = embed "../test/weak_words.txt"
@@ -123,12 +124,6 @@ fn last_sound(line: Str) -> Sound {
 fn rhymes(first: Str, second: Str) -> Bool {
   (a, b) = (last_sound(first), last_sound(second))
   a.ending == b.ending and a.onset != b.onset
-}
-
-// A plain `expect` would fail without saying which of several hundred lines is at fault.
-pub fn expect_that(is_true: Bool, complaint: Str) {
-  fault = if is_true { "" } else { complaint }
-  expect fault == ""
 }
 
 pub fn expect_to_scan(line: Str) { expect_that(scans(line), "doesn't scan: {line}") }

@@ -1,6 +1,7 @@
 // Checks for the verse that can turn up beside any guest and any forbidden word.
+import ./expectations { expect_that }
 import ./guests
-import ./prosody { expect_couplet, expect_that }
+import ./prosody { expect_couplet }
 import ./verse { Couplet, Quatrain }
 import ./words
 

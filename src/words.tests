@@ -1,7 +1,6 @@
 // Every line of every word, in every pairing that a poem can put it in.
-import ./prosody {
-  expect_couplet, expect_rhyme, expect_setup, expect_that, expect_to_scan, iambic_length,
-}
+import ./expectations { expect_that }
+import ./prosody { expect_couplet, expect_rhyme, expect_setup, expect_to_scan, iambic_length }
 
 fn times_in(line: Str, word: Word) -> Int { line.lower_ascii().count(word.name) }
 
