@@ -1,3 +1,4 @@
+import ./plant { name_from }
 import ./reader { expect_fair_poem, expect_fitting_enquiry, word_let_drop }
 
 // What a reader can tell from a page.
@@ -130,7 +131,7 @@ test "a name adds a greeting to each page, heads the register, and changes nothi
   size: BookSize,
 ) {
   typed = each("Audrey II", "jaws", "Oscar O'Steam-Train")
-  var named = Book(seed, Name(typed.words().list())), unnamed = Book(seed)
+  var named = Book(seed, name_from(typed)), unnamed = Book(seed)
   for _ in 0..size {
     var expected = unnamed.next_page(none)
     word = word_let_drop(expected.join("\n")).name

@@ -1,4 +1,6 @@
-fn named(typed: Str) -> Text { Name(typed.words().list()).text }
+pub fn name_from(typed: Str) -> Name { Name(typed.words().list()) }
+
+fn named(typed: Str) -> Text { name_from(typed).text }
 
 test "a name keeps its capitals, and has one space between its words" {
   expect named("jaws") == "jaws"

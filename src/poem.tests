@@ -1,5 +1,19 @@
+import ./plant { name_from }
 import ./reader { expect_fair_poem, expect_fitting_enquiry }
 import ./words
+
+// Composes a visit, lets the trap hear it, and expects a reader to find the outcome fair.
+fn fair_poem(
+  edit dealer: Dealer,
+  guest: Guest,
+  word: Word,
+  asks_after: Predecessor? = none,
+  plant_name: Name? = none,
+) -> trap.Outcome {
+  poem = trap.listen(compose(edit dealer, guest, word, asks_after, plant_name).lines, word.name)
+  expect expect_fair_poem(poem.lines, word.name) == (poem.fate is :eaten)
+  poem
+}
 
 test "any guest may meet any word, and the poem is fair" {
   var seed = 0
@@ -7,8 +21,7 @@ test "any guest may meet any word, and the poem is fair" {
     for word in words.all {
       seed += 1
       var dealer = Dealer(seed)
-      poem = trap.listen(compose(edit dealer, guest, word, none).lines, word.name)
-      expect expect_fair_poem(poem.lines, word.name) == (poem.fate is :eaten)
+      _ = fair_poem(edit dealer, guest, word)
     }
   }
 }
@@ -18,8 +31,7 @@ test "with any word, some guests slip, some nearly do, and some never drop their
     var dealer = Dealer(1), seen = Set<Text>()
     for _ in 0..40 {
       guest = dealer.deal(guests.all)
-      poem = trap.listen(compose(edit dealer, guest, word, none).lines, word.name)
-      expect expect_fair_poem(poem.lines, word.name) == (poem.fate is :eaten)
+      poem = fair_poem(edit dealer, guest, word)
       has_said_goodbye = poem.lines.any(line => line.contains(guest.farewell))
       seen.add("{poem.fate.name}{if has_said_goodbye { " after a goodbye" } else { "" }}")
     }
@@ -36,8 +48,7 @@ test "a guest asks after a predecessor by name, and question and answer both fit
       word = dealer.deal(words.all)
       guest = dealer.deal(guests.all.filter(other => other.name != earlier.name))
       asks_after = Predecessor { guest: earlier, is_relative, fate }
-      lines = trap.listen(compose(edit dealer, guest, word, asks_after).lines, word.name).lines
-      _ = expect_fair_poem(lines, word.name)
+      lines = fair_poem(edit dealer, guest, word, asks_after).lines
       expect_fitting_enquiry(lines, earlier, is_relative, fate is :eaten)
       expect lines.any(line => line.contains(earlier.remains.0)) == (fate is :eaten)
     }
@@ -48,16 +59,14 @@ test "a guest leaves out a name that hides the word, and the poem is as fair as 
   var dealer = Dealer(1)
   for word in words.all {
     for typed in [word.name, word.name.upper_ascii(), "Os{word}y", "Sir {word}-{word}"] {
-      name = Name(typed.words().list())
       guest = dealer.deal(guests.all)
-      poem = trap.listen(compose(edit dealer, guest, word, none, name).lines, word.name)
+      poem = fair_poem(edit dealer, guest, word, plant_name: name_from(typed))
       expect poem.lines[4] == "    “Hello.”"
-      expect expect_fair_poem(poem.lines, word.name) == (poem.fate is :eaten)
     }
   }
 }
 
 test "a name that doesn't quite spell the word is said in full" {
   typed = each("Oscar", "Te a", "Te-a", "T'ea", "Tee", "Two")
-  expect greeting(Name(typed.words().list()), "tea") == "    “Hello, {typed}.”"
+  expect greeting(name_from(typed), "tea") == "    “Hello, {typed}.”"
 }
