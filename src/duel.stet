@@ -1,13 +1,14 @@
 // The heart of a poem: the plant sets up the word, and the guest swerves, worse each time.
 import ./dealer { Dealer }
+import ./speech
 import ./verse { Word }
 
 // The states that a guest goes through, in order.
 pub type Desperation = neat | wordy | frantic | wrecked
 
-// The lines of one exchange: the plant's setup, and then the guest's reply. `opening` is that reply
-// as far as the swerve.
-pub data Round { desperation: Desperation, lines: List<Text>, opening: Text }
+// The lines of one exchange: the plant's setup, and then the guest's reply. `opening_line` is that
+// reply as it's printed, as far as the swerve.
+pub data Round { desperation: Desperation, lines: List<Text>, opening_line: Text }
 
 const stammers: List<Str> = ["um,", "er,", "well,", "ah,", "hm,", "you know,"]
 const gasps: List<Str> = ["oh, help,", "no, wait,", "oh, heavens,", "no no no,", "don't tell me,"]
@@ -35,19 +36,19 @@ fn swerves(word: Word, desperation: Desperation) -> [Str] {
 // and the swerve tumbles on down the page.
 fn reply_lines(
   edit dealer: Dealer,
-  opening: Str,
+  opening_line: Str,
   swerve: Str,
   desperation: Desperation,
 ) -> List<Text> {
   overflow = match desperation {
-    :neat => return ["{opening} {swerve}.”"]
-    :wordy => "{dealer.deal(stammers)} {swerve}.”"
-    :frantic => "{dealer.deal(gasps)} {swerve}!”"
-    :wrecked => "{swerve}”"
+    :neat => return [speech.closed("{opening_line} {swerve}.")]
+    :wordy => "{dealer.deal(stammers)} {swerve}."
+    :frantic => "{dealer.deal(gasps)} {swerve}!"
+    :wrecked => "{swerve}"
   }
 
-  var lines: List<Text> = [opening]
-  lines.append(verse.wrap(verse.swerve_indent, overflow))
+  var lines: List<Text> = [opening_line]
+  lines.append(speech.wrap(:swerve, speech.closed(overflow)))
   lines
 }
 
@@ -58,10 +59,10 @@ fn round(edit dealer: Dealer, word: Word, desperation: Desperation) -> Round {
   (setup, lead_in) = dealer.deal(baits)
   swerve = dealer.deal(swerves(word, desperation))
 
-  opening = "{verse.guest_indent}“{lead_in}..."
-  var lines: List<Text> = ["“{setup}”"]
-  lines.append(reply_lines(edit dealer, opening, swerve, desperation))
-  Round { desperation, lines, opening }
+  opening_line = speech.opened("{lead_in}...")
+  var lines: List<Text> = [speech.by_plant(setup)]
+  lines.append(reply_lines(edit dealer, opening_line, swerve, desperation))
+  Round { desperation, lines, opening_line }
 }
 
 spec fn only_worsens(fought: [Round]) -> Bool {

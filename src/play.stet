@@ -5,8 +5,8 @@
 import io
 import ./keys
 import ./poem { Script }
+import ./speech
 import ./trap { Fate }
-import ./verse
 
 // The input ended, or the player quit, when a reply was due.
 pub data Unfinished {}
@@ -92,21 +92,21 @@ pub fn perform(script: Script, word: Str, edit input: io.Reader) -> Fate
   var shown = 0, swerve_words = first_swerve_words
   for gap in script.gaps {
     print_lines(script.lines[shown..gap.start])
-    Console.print(gap.lead_in)
+    Console.print(gap.opening_line)
     shown = gap.end
 
-    (needed, indent) = match gap.part {
-      :swerve => (swerve_words, verse.swerve_indent)
-      :goodbye => (goodbye_words, verse.goodbye_indent)
+    needed = match gap.part {
+      :swerve => swerve_words
+      :goodbye => goodbye_words
     }
 
     match take_turn(edit input, word, needed) {
       :accepted(reply) => {
-        print_lines(verse.wrap(indent, "{reply.trim()}”"))
+        print_lines(speech.wrap(gap.part, speech.closed(reply.trim())))
         if gap.part is :swerve { swerve_words = word_count(reply) + 1 }
       }
       :fatal(cut) => {
-        print_lines(verse.wrap(indent, cut))
+        print_lines(speech.wrap(gap.part, cut))
         Console.print(trap.last_word)
         return :eaten
       }

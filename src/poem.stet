@@ -5,6 +5,7 @@ import ./guests { Guest }
 import ./manners { Manner }
 import ./narration
 import ./plant { Name }
+import ./speech
 import ./trap
 import ./verse { Couplet, Word }
 
@@ -14,10 +15,9 @@ type Ending = keep_guard | nearly_slip | slip
 // Someone who called before, and whom a guest asks after. A relative wasn't the first of that name.
 pub data Predecessor { guest: Guest, is_relative: Bool, fate: trap.Fate }
 
-pub type Part = swerve | goodbye
-
-// Where a player speaks. The script's lines in `start..end` give way to `lead_in` and the reply.
-pub data Gap { part: Part, start: Size, end: Size, lead_in: Text }
+// Where a player speaks. The script's lines in `start..end` give way to `opening_line` and the
+// reply.
+pub data Gap { part: speech.Part, start: Size, end: Size, opening_line: Text }
 
 // A script has a blank line between its stanzas. "$he" in a line that's added is `guest`.
 pub type Script {
@@ -35,11 +35,7 @@ fn Script.add_lines(edit self, lines: [Str]) {
 fn Script.add(edit self, couplet: Couplet) { @add_lines([couplet.0, couplet.1]) }
 
 fn Script.add_speech(edit self, couplets: [Couplet]) {
-  for i, (first, second) in couplets {
-    opening = if i == 0 { "“" } else { " " }
-    closing = if i == couplets.size - 1 { "”" } else { "" }
-    @add(("{verse.guest_indent}{opening}{first}", "{verse.guest_indent} {second}{closing}"))
-  }
+  for line in speech.couplets_by_guest(couplets) { @lines.push(@guest.fill_in(line)) }
 }
 
 // A name may hide the word, as "Oscar" hides "car". The guest then leaves it out, or it would be a
@@ -54,8 +50,8 @@ fn greeting(plant_name: Name, word: Str) -> Text {
     trap.spells_out("    “Hello.”".bytes, word.bytes)
   }
 
-  by_name = "{verse.guest_indent}“Hello, {plant_name.text}.”"
-  if trap.would_hear(by_name, word) { "{verse.guest_indent}“Hello.”" } else { by_name }
+  by_name = speech.by_guest("Hello, {plant_name.text}.")
+  if trap.would_hear(by_name, word) { speech.by_guest("Hello.") } else { by_name }
 }
 
 fn Script.add_enquiry(edit self, edit dealer: Dealer, manner: Manner, earlier: Predecessor) {
@@ -64,17 +60,21 @@ fn Script.add_enquiry(edit self, edit dealer: Dealer, manner: Manner, earlier: P
     :escaped => (narration.enquiries_after_shaken[..], manner.sulks[..])
   }
 
-  var stanza = Script { guest: earlier.guest }
-  stanza.add_speech([dealer.deal(questions)])
-  if earlier.is_relative { stanza.add(narration.which_relative) }
-  stanza.add(dealer.deal(answers))
-  if earlier.fate is :eaten {
-    (sighting, excuse) = earlier.guest.remains
-    stanza.add(("{verse.guest_indent}“{sighting}”", "“{excuse}”"))
+  var stanza = speech.couplets_by_guest([dealer.deal(questions)])
+  if earlier.is_relative {
+    stanza += [narration.which_relative.0, narration.which_relative.1]
   }
 
+  answer = dealer.deal(answers)
+  stanza += [answer.0, answer.1]
+  if earlier.fate is :eaten {
+    (sighting, excuse) = earlier.guest.remains
+    stanza += [speech.by_guest(sighting), speech.by_plant(excuse)]
+  }
+
+  // In this stanza alone, "$Name" and "$he" are the earlier guest, and not the one who's asking.
   @begin_stanza()
-  @lines.append(stanza.lines)
+  for line in stanza { @lines.push(earlier.guest.fill_in(line)) }
 }
 
 fn Script.add_duel(edit self, edit dealer: Dealer, word: Word, manner: Manner) {
@@ -90,7 +90,13 @@ fn Script.add_duel(edit self, edit dealer: Dealer, word: Word, manner: Manner) {
 
     after_setup = @lines.size + 1
     @lines.extend(round.lines)
-    @gaps.push(Gap { part: :swerve, start: after_setup, end: @lines.size, lead_in: round.opening })
+    @gaps.push(Gap {
+      part: :swerve,
+      start: after_setup,
+      end: @lines.size,
+      opening_line: round.opening_line,
+    })
+
     previous = round.desperation
   }
 }
@@ -102,7 +108,7 @@ fn Script.add_goodbye(edit self, edit dealer: Dealer, manner: Manner, last_lines
 
   start = @lines.size
   @add_speech([(@guest.farewell, dealer.deal(last_lines))])
-  @gaps.push(Gap { part: :goodbye, start, end: @lines.size, lead_in: @lines[start] })
+  @gaps.push(Gap { part: :goodbye, start, end: @lines.size, opening_line: @lines[start] })
 }
 
 // Half of all guests slip.

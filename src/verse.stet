@@ -2,29 +2,15 @@
 //
 // The metre is four iambs to a line: "Do STAY, it's VER-y NEAR-ly THREE". The tests hold each line
 // to it, and each rhyme, by test/stresses.txt and test/rhymes.txt, so a new word goes there too.
-import unicode/wrapping
 import ./trap
-
-// A guest's speech is set in from the margin, so that it's clear who is talking.
-pub const guest_indent = "    "
-pub const goodbye_indent = guest_indent + " "
-pub const swerve_indent = "        "
-
-const overflow_width = 48.0
-
-// Lets speech that won't fit in its line tumble on down the page, with one space between words.
-pub fn wrap(indent: Str, speech: Str) -> List<Text> {
-  rows = wrapping.at_spaces(speech, overflow_width, piece => F64(piece.char_count()))
-  rows.map(row => "{indent}{row}")
-}
 
 pub type Couplet = (Str, Str)
 
 // Two couplets.
 pub type Quatrain = [Str; 4]
 
-// The plant's setup, which rhymes with the forbidden word, and then the guest's reply as far as the
-// gap where that word belongs.
+// The plant's setup, which rhymes with the forbidden word, and then the lead-in, which is the
+// guest's reply as far as the gap where that word belongs.
 pub type Bait = (Str, Str)
 
 // A forbidden word, and all the verse that depends on it. Every line here is speech, and is written
