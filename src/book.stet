@@ -170,7 +170,7 @@ pub fn Book.next_page(edit self, chosen_word: Word?) -> List<Text> uses nothing 
 
   // The page has all that the trap left of the script, about the guest who goes in the register.
   claim any Book.admit(_, _) returned arrival {
-    result[3..] == trap.listen(arrival.script.lines, arrival.word).lines
+    result[3..] == trap.cut_script(arrival.script.lines, arrival.word).lines
       and @entries[@entries.size - 1].guest == arrival.script.guest
   }
 
@@ -179,7 +179,7 @@ pub fn Book.next_page(edit self, chosen_word: Word?) -> List<Text> uses nothing 
     and if entry.fate is :escaped { poem.ends_with_getaway(result[3..], entry.guest) }
 
   arrival = @admit(chosen_word)
-  outcome = trap.listen(arrival.script.lines, arrival.word)
+  outcome = trap.cut_script(arrival.script.lines, arrival.word)
   heading = arrival.heading()
   @record(arrival, outcome.fate)
   heading + outcome.lines

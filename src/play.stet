@@ -24,10 +24,10 @@ fn print_lines(lines: [Text]) {
 }
 
 fn prompt(needed: Int) uses Terminal, Log {
-  if Terminal.is_terminal(:input) { Log.line("(Your turn: at least {words(needed)}.)") }
+  if Terminal.is_terminal(:input) { Log.line("(Your turn: at least {count_with_noun(needed)}.)") }
 }
 
-fn words(count: Int) -> LogLine {
+fn count_with_noun(count: Int) -> LogLine {
   if count == 1 { "1 word" } else { "{count} words" }
 }
 
@@ -69,9 +69,9 @@ fn take_turn(edit input: io.Reader, word: Str, needed: Int) -> Turn {
   prompt(needed)
   loop {
     reply = read_reply(edit input)
-    if trap.interrupt(reply, word) is some(cut) { return :fatal(cut) }
+    if trap.cut_reply(reply, word) is some(cut) { return :fatal(cut) }
     if word_count(reply) >= needed { return :accepted(reply) }
-    Log.line("flytrap: Be more desperate: at least {words(needed)}.")
+    Log.line("flytrap: Be more desperate: at least {count_with_noun(needed)}.")
   }
 }
 
@@ -107,7 +107,7 @@ pub fn perform(script: Script, word: Str, edit input: io.Reader) -> Fate
       }
       :fatal(cut) => {
         print_lines(speech.wrap(gap.part, cut))
-        Console.print(trap.last_word)
+        Console.print(trap.closing_line)
         return :eaten
       }
     }

@@ -51,7 +51,7 @@ fn greeting(plant_name: Name, word: Str) -> Text {
   }
 
   by_name = speech.by_guest("Hello, {plant_name.text}.")
-  if trap.would_hear(by_name, word) { speech.by_guest("Hello.") } else { by_name }
+  if trap.line_has_word(by_name, word) { speech.by_guest("Hello.") } else { by_name }
 }
 
 fn Script.add_enquiry(edit self, edit dealer: Dealer, manner: Manner, earlier: Predecessor) {

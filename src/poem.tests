@@ -10,7 +10,7 @@ fn fair_poem(
   asks_after: Predecessor? = none,
   plant_name: Name? = none,
 ) -> trap.Outcome {
-  poem = trap.listen(compose(edit dealer, guest, word, asks_after, plant_name).lines, word.name)
+  poem = trap.cut_script(compose(edit dealer, guest, word, asks_after, plant_name).lines, word.name)
   expect expect_fair_poem(poem.lines, word.name) == (poem.fate is :eaten)
   poem
 }

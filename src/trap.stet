@@ -11,8 +11,8 @@ pub data Outcome { lines: List<Text>, fate: Fate }
 // The place in a script where a saying of the word begins.
 data Place { line: Size, byte: Size }
 
-pub const last_word = "“Two.”"
-const interruption = "—”"
+pub const closing_line = "“Two.”"
+const dash_and_quote = "—”"
 
 // Capitals don't matter, and nor do the letters on either side.
 spec fn is_said_at(line: [u8], word: [u8], start: Int) -> Bool {
@@ -67,7 +67,7 @@ pub spec fn is_fair(lines: [Text], word: [u8], fate: Fate) -> Bool {
     and lines[fatal + 1] == "“Two.”"
 }
 
-fn hears(line: [u8], word: [u8], start: Size) -> Bool {
+fn has_word_at(line: [u8], word: [u8], start: Size) -> Bool {
   claim result == is_said_at(line, word, start)
 
   // This runs for every byte of a poem, where a call to `equals_no_case_ascii` costs too much.
@@ -79,7 +79,7 @@ fn hears(line: [u8], word: [u8], start: Size) -> Bool {
   true
 }
 
-fn second_saying(script: [Text], word: [u8]) -> Place? {
+fn second_saying_in_script(script: [Text], word: [u8]) -> Place? {
   claim (result is none) == (times_said(script, word) < 2)
   claim if result is some(place) {
     place.line < script.size
@@ -97,7 +97,7 @@ fn second_saying(script: [Text], word: [u8]) -> Place? {
       invariant count
         == times_said(script[..line], word) + times_said_before(text.bytes, word, byte)
 
-      if hears(text.bytes, word, byte) { count += 1 }
+      if has_word_at(text.bytes, word, byte) { count += 1 }
       if count == 2 { return Place { line, byte } }
     }
   }
@@ -106,7 +106,7 @@ fn second_saying(script: [Text], word: [u8]) -> Place? {
 }
 
 // Lets the speaker finish the word that the byte at `start` is in, and no more.
-fn cut_off(line: Str, start: Size) -> Text {
+fn break_off_line(line: Str, start: Size) -> Text {
   claim if start < line.size and line[start].is_letter() {
     kept = result.size - "—”".size
     all_letters(line.bytes, start, kept)
@@ -116,10 +116,10 @@ fn cut_off(line: Str, start: Size) -> Text {
 
   var end = start
   while end < line.size and line[end].is_letter() { end += 1 }
-  line.first_bytes(end) + interruption
+  line.first_bytes(end) + dash_and_quote
 }
 
-pub fn listen(script: [Text], word: Str) -> Outcome {
+pub fn cut_script(script: [Text], word: Str) -> Outcome {
   claim (result.fate is :eaten) == (times_said(script, word.bytes) >= 2)
   claim if result.fate is :escaped { result.lines == script }
 
@@ -144,10 +144,11 @@ pub fn listen(script: [Text], word: Str) -> Outcome {
       and (kept == script[fatal].size or not script[fatal][kept].is_letter())
   }
 
-  place = second_saying(script, word.bytes) else return Outcome { lines: script, fate: :escaped }
+  place = second_saying_in_script(script, word.bytes)
+    else return Outcome { lines: script, fate: :escaped }
   var lines = copy script[..place.line]
-  lines.push(cut_off(script[place.line], place.byte))
-  lines.push(last_word)
+  lines.push(break_off_line(script[place.line], place.byte))
+  lines.push(closing_line)
 
   // Without this step, the search for a proof takes most of a minute.
   spec fatal = script[place.line].bytes
@@ -177,7 +178,7 @@ pub spec fn breaks_off_at_word(cut: [u8], reply: [u8], word: [u8]) -> Bool {
     }
 }
 
-fn first_saying(line: [u8], word: [u8]) -> Size? {
+fn first_saying_in_line(line: [u8], word: [u8]) -> Size? {
   claim (result is not none) == spells_out(line, word)
   claim if result is some(start) {
     start < line.size
@@ -186,16 +187,16 @@ fn first_saying(line: [u8], word: [u8]) -> Size? {
   }
 
   for start in 0..line.size {
-    if hears(line, word, start) { return start }
+    if has_word_at(line, word, start) { return start }
   }
 
   none
 }
 
-pub fn would_hear(line: Str, word: Str) -> Bool {
+pub fn line_has_word(line: Str, word: Str) -> Bool {
   claim result == spells_out(line.bytes, word.bytes)
 
-  first_saying(line.bytes, word.bytes) is not none
+  first_saying_in_line(line.bytes, word.bytes) is not none
 }
 
 fn with_word_in_capitals(line: Str, word: [u8]) -> Text {
@@ -204,7 +205,7 @@ fn with_word_in_capitals(line: Str, word: [u8]) -> Text {
 
   var bytes = copy line.bytes
   for start in 0..line.size {
-    if not hears(line.bytes, word, start) { continue }
+    if not has_word_at(line.bytes, word, start) { continue }
     for i in start..start + word.size { bytes[i] = line[i].upper_ascii() }
   }
 
@@ -213,12 +214,12 @@ fn with_word_in_capitals(line: Str, word: [u8]) -> Text {
 
 // Listens to a player. The guest has said the word once already, so any saying is the second.
 // Returns what's left of a fatal reply, or none for one that's safe.
-pub fn interrupt(reply: Str, word: Str) -> Text? {
+pub fn cut_reply(reply: Str, word: Str) -> Text? {
   claim (result is not none) == spells_out(reply.bytes, word.bytes)
   claim if is_plain_word(word) and result is some(cut) {
     breaks_off_at_word(cut.bytes, reply.bytes, word.bytes)
   }
 
-  start = try first_saying(reply.bytes, word.bytes)
-  with_word_in_capitals(cut_off(reply, start), word.bytes)
+  start = try first_saying_in_line(reply.bytes, word.bytes)
+  with_word_in_capitals(break_off_line(reply, start), word.bytes)
 }

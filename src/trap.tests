@@ -1,5 +1,5 @@
 fn heard(script: Str, word: Str) -> Text {
-  listen(script.lines().map(line => "{line}"), word).lines.join("\n")
+  cut_script(script.lines().map(line => "{line}"), word).lines.join("\n")
 }
 
 test heard {
@@ -41,7 +41,7 @@ test "the trap agrees with a listener who takes a character at a time" (pieces: 
   expect heard(script, "tea") == model(script)
 }
 
-test interrupt {
+test cut_reply {
   "", "tea"                   => none
   "quite a pretty tee", "tea" => none
   "te a, te-a, téa", "tea"    => none
@@ -57,7 +57,7 @@ test interrupt {
 
 test "a reply is cut off just where a script's second saying is" (pieces: List<Piece>) {
   reply = pieces.map(piece => piece.text).join("")
-  match interrupt(reply, "tea") {
+  match cut_reply(reply, "tea") {
     none => expect not reply.lower_ascii().contains("tea")
     some(cut) => {
       expect "tea {cut}\n“Two.”".lower_ascii() == model("tea {reply}").lower_ascii()
