@@ -33,7 +33,7 @@ pub type Book {
 
 // A book uses no ports, so only its seed, the plant's name, the chosen words and recorded fates can
 // change its verse.
-pub fn Book.new(seed: Int, plant_name: Name? = none) -> Book uses nothing {
+pub fn Book.new(seed: Int, plant_name: Name?) -> Book uses nothing {
   from constants
 
   Book { plant_name, dealer: Dealer(seed) }

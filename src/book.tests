@@ -26,7 +26,7 @@ fn find_visit_meant(visits: [Visit], name: Str, text: Str) -> Int? {
 // Expects every rule that holds of each book, and returns the visits for any that only hold of
 // most.
 fn read_book(seed: Int, size: Int) -> List<Visit> {
-  var book = Book(seed), visits = List<Visit>(), headings = Set<Text>()
+  var book = Book(seed, none), visits = List<Visit>(), headings = Set<Text>()
   for _ in 0..size {
     page = book.next_page(none)
     text = page.join("\n")
@@ -118,7 +118,7 @@ test "about half of the guests are eaten, and most later ones ask after one of t
 }
 
 test "a question about a relative isn't taken for one about the first of that name" {
-  var book = Book(10)
+  var book = Book(10, none)
   pages = List.filled_by(14, _ => book.next_page(none).join("\n"))
   expect pages[3].starts_with("NANNY BUMBLE\n") and pages[3].ends_with("“Two.”")
   expect pages[12].starts_with("NANNY BUMBLE NO. 2\n") and not pages[12].ends_with("“Two.”")
@@ -131,7 +131,7 @@ test "a name adds a greeting to each page, heads the register, and changes nothi
   size: BookSize,
 ) {
   typed = each("Audrey II", "jaws", "Oscar O'Steam-Train")
-  var named = Book(seed, name_from(typed)), unnamed = Book(seed)
+  var named = Book(seed, name_from(typed)), unnamed = Book(seed, none)
   for _ in 0..size {
     var expected = unnamed.next_page(none)
     word = word_let_drop(expected.join("\n")).name

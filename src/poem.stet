@@ -131,7 +131,7 @@ pub fn compose(
   guest: Guest,
   word: Word,
   asks_after: Predecessor?,
-  plant_name: Name? = none,
+  plant_name: Name?,
 ) -> Script {
   from guest
   claim result.guest == guest and ends_with_getaway(result.lines, guest)

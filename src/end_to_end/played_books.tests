@@ -34,7 +34,7 @@ test "a played book tells what became of each guest, in the unplayed verse while
   slips: Slips,
 ) with scenarios {
   // The scripts are only looked at to know how many replies to type.
-  var rehearsal = Book(seed), replies = List<Text>(), is_eaten = List<Bool>()
+  var rehearsal = Book(seed, none), replies = List<Text>(), is_eaten = List<Bool>()
   for slip in slips {
     arrival = rehearsal.admit(none)
     (turns, fatal_turn) = (arrival.script.gaps.size, Int(slip % 10))
