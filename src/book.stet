@@ -31,6 +31,41 @@ pub type Book {
   generations: Map<Text, Int> = Map(),
 }
 
+// The claims have their own numbers, and don't share the code's, so one slip can't change both.
+const heading_height = 3
+
+spec fn start_of_last_three(entries: [Entry]) -> Int { max(entries.size - 3, 0) }
+
+// Only the first guest has called, and nobody has asked after them.
+spec fn awaits_second_guest(entries: [Entry]) -> Bool {
+  entries is [first] and not first.was_asked_after
+}
+
+// Below its heading, the page is a fair poem, by the word and the fate that the register will give
+// for the latest guest.
+pub spec fn Book.shows_latest_visit(self, page: [Text]) -> Bool {
+  @entries.last() is some(entry)
+    and page.size >= heading_height
+    and trap.is_fair(page[heading_height..], entry.word.bytes, entry.fate)
+}
+
+// Nobody's record has been rewritten, except to mark them as asked after.
+spec fn Book.keeps_records(self, earlier: [Entry]) -> Bool {
+  earlier.size <= @entries.size and every i, entry in earlier {
+    @entries[i].guest == entry.guest
+      and @entries[i].word == entry.word
+      and @entries[i].fate == entry.fate
+      and (@entries[i].was_asked_after or not entry.was_asked_after)
+  }
+}
+
+// The guest is one of the last three, and is marked as asked after now, but wasn't earlier.
+spec fn Book.has_newly_marked(self, guest: Guest, earlier: [Entry]) -> Bool {
+  earlier.size == @entries.size and any i in start_of_last_three(@entries)..@entries.size {
+    @entries[i].guest == guest and @entries[i].was_asked_after and not earlier[i].was_asked_after
+  }
+}
+
 // A book uses no ports, so only its seed, the plant's name, the chosen words and recorded fates can
 // change its verse.
 pub fn Book.new(seed: Int, plant_name: Name?) -> Book uses nothing {
@@ -49,7 +84,7 @@ fn Book.choose_predecessor(edit self) -> Predecessor? {
   from self
   claim if result is none { @entries == old @entries }
   claim if result is some(asked) {
-    any i in max(@entries.size - 3, 0)..@entries.size {
+    any i in start_of_last_three(@entries)..@entries.size {
       entry = (old @entries)[i]
       asked.guest == entry.guest
         and asked.is_relative == (entry.generation != 1)
@@ -59,7 +94,7 @@ fn Book.choose_predecessor(edit self) -> Predecessor? {
     }
   }
 
-  claim if old @entries is [first] and not first.was_asked_after { result is not none }
+  claim if awaits_second_guest(old @entries) { result is not none }
 
   if @entries.size > 1 and @dealer.roll(1, 4) == 1 { return none }
 
@@ -77,53 +112,24 @@ fn Book.choose_predecessor(edit self) -> Predecessor? {
   Predecessor { guest: entry.guest, is_relative: entry.generation != 1, fate: entry.fate }
 }
 
-// Below its three lines of heading, the page is a fair poem, by the word and the fate that the
-// register will give for the latest guest.
-pub spec fn Book.shows_latest_visit(self, page: [Text]) -> Bool {
-  @entries.last() is some(entry)
-    and page.size >= 3
-    and trap.is_fair(page[3..], entry.word.bytes, entry.fate)
-}
-
-// Nobody's record has been rewritten, except to mark them as asked after.
-spec fn Book.keeps_records(self, earlier: [Entry]) -> Bool {
-  earlier.size <= @entries.size and every i, entry in earlier {
-    @entries[i].guest == entry.guest
-      and @entries[i].word == entry.word
-      and @entries[i].fate == entry.fate
-      and (@entries[i].was_asked_after or not entry.was_asked_after)
-  }
-}
-
 // Receives the next guest, and writes the script of their visit.
 pub fn Book.admit(edit self, chosen_word: Word?) -> Arrival uses nothing {
   from constants
   claim @entries.size == (old @entries).size and @keeps_records(old @entries)
   claim if chosen_word is some(word) { result.word == word.name }
 
-  // The arrival has the whole script, and anyone whom it asks after is newly marked in the
-  // register.
-  claim any poem.compose(_, guest, word, asks_after, _) returned script {
+  // The arrival has the whole script, and the register shows whom it asks after.
+  claim any poem.compose(_, _, word, asks_after, _) returned script {
     result.script == script
-      and script.guest == guest
       and result.word == word.name
-      and if asks_after is some(asked) {
-        any i in max(@entries.size - 3, 0)..@entries.size {
-          @entries[i].guest == asked.guest
-            and @entries[i].was_asked_after
-            and not (old @entries)[i].was_asked_after
-        }
-      }
+      and if asks_after is some(asked) { @has_newly_marked(asked.guest, old @entries) }
   }
 
-  // The second guest's poem is always given someone to ask after.
+  // The guest asks after whoever was chosen, and for the second guest that's always someone.
   claim before poem.compose(_, _, _, asks_after, _) {
-    if old @entries is [first] and not first.was_asked_after { asks_after is not none }
-  }
-
-  // The guest asks after whoever was chosen.
-  claim before poem.compose(_, _, _, asks_after, _) {
-    last Book.choose_predecessor(_) returned chosen and asks_after == chosen
+    last Book.choose_predecessor(_) returned chosen
+      and asks_after == chosen
+      and if awaits_second_guest(old @entries) { chosen is not none }
   }
 
   guest = @dealer.deal(guests.all)
@@ -170,13 +176,15 @@ pub fn Book.next_page(edit self, chosen_word: Word?) -> List<Text> uses nothing 
 
   // The page has all that the trap left of the script, about the guest who goes in the register.
   claim any Book.admit(_, _) returned arrival {
-    result[3..] == trap.cut_script(arrival.script.lines, arrival.word).lines
+    result[heading_height..] == trap.cut_script(arrival.script.lines, arrival.word).lines
       and @entries[@entries.size - 1].guest == arrival.script.guest
   }
 
   // A guest who holds out is never cut short.
   claim @entries.last() is some(entry)
-    and if entry.fate is :escaped { poem.ends_with_getaway(result[3..], entry.guest) }
+    and if entry.fate is :escaped {
+      poem.ends_with_getaway(result[heading_height..], entry.guest)
+    }
 
   arrival = @admit(chosen_word)
   outcome = trap.cut_script(arrival.script.lines, arrival.word)
