@@ -80,7 +80,7 @@ fn Script.add_enquiry(edit self, edit dealer: Dealer, manner: Manner, earlier: P
 fn Script.add_duel(edit self, edit dealer: Dealer, word: Word, manner: Manner) {
   var previous = duel.Desperation.neat
   @begin_stanza()
-  for round in duel.rounds(edit dealer, word) {
+  for round in take duel.rounds(edit dealer, word) {
     // The narrator looks in twice, as things get worse.
     if round.desperation != previous and round.desperation is :wordy | :frantic {
       @begin_stanza()
@@ -89,7 +89,7 @@ fn Script.add_duel(edit self, edit dealer: Dealer, word: Word, manner: Manner) {
     }
 
     after_setup = @lines.size + 1
-    @lines.extend(round.lines)
+    @lines.append(take round.lines)
     @gaps.push(Gap {
       part: :swerve,
       start: after_setup,

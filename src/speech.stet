@@ -23,7 +23,7 @@ pub fn by_guest(words: Str) -> Text { closed(opened(words)) }
 // The first line of a guest's speech that has more to come.
 pub fn opened(words: Str) -> Text { "{guest_indent}“{words}" }
 
-pub fn closed(take words: Text) -> Text { words + "”" }
+pub fn closed(words: Str) -> Text { "{words}”" }
 
 // One speech of a guest's, with a line for each line of verse.
 pub fn couplets_by_guest(couplets: [Couplet]) -> List<Text> {
