@@ -1,33 +1,89 @@
 # Don't Say It Twice
 
-Comic verse duels between a Venus flytrap and its guests. A visitor lets some ordinary word drop,
-the plant murmurs “One,” and from then on its small talk is all angled at that rhyme.
+This is a terminal program that writes comic verse duels between a Venus flytrap and its insect
+guests. A visitor lets some ordinary word drop, and the plant murmurs “One.” From then on, all of
+its small talk is angled at that rhyme, and the guest swerves ever more desperately. Some guests
+hold out until the plant loses count. Others say the word again, and are eaten.
 
-    “Do stay, it's very nearly three.”
-        “I'd love a cup of... warm brown sea.”
-
-Some guests hold out until the plant loses count. Others relax.
-
-        “No claims today! Well, that will do.
-         And thank you for the lovely TEA—”
-    “Two.”
-
-There are twelve guests, ten words and four moods for the plant to be in.
+You can ask for one poem or a whole visitors' book, or play the guest yourself. There are twelve
+guests, ten words and four moods for the plant to be in.
 
 ## Running it
-Build it with `stet build -o tmp/flytrap`. Then:
+With Stet installed, build the program from this folder, and ask it for a poem:
 
-    tmp/flytrap                    # reads a request from each line, until "quit" or the end
-    tmp/flytrap poem               # one visit
-    tmp/flytrap poem tea seed 27   # about a chosen word, and the same each time
-    tmp/flytrap book               # six visits, in which guests ask after earlier ones
-    tmp/flytrap book 12            # as many as you like
-    tmp/flytrap play               # you take the guest's part; also "play tea"
-    tmp/flytrap play book 3        # you take each guest's part in turn
-    tmp/flytrap book called Audrey # any of those, about your own plant
-    tmp/flytrap help               # lists the requests and the words
+```sh
+stet build -o tmp/flytrap
+tmp/flytrap poem tea seed 192
+```
 
-Each poem or book begins with its seed. Add that to the same request to see it again.
+The second command prints this:
+
+```text
+[seed 192]
+
+NANNY BUMBLE
+a bee, who never gossips
+
+A bumblebee, of ample size,
+with pollen up to all six thighs,
+reversed, with shopping, through the door
+and dropped it all upon the floor.
+“Come in,” the flytrap said. “You'll find
+I have a calculating mind.”
+
+    “I never gossip, as you know,
+     but have you heard about the sloe?
+     Now, please don't make a fuss for me.
+     I've only just got up from TEA.”
+The flytrap let the figures run,
+and checked them through, and murmured, “One.”
+The guest went cold. She'd heard it said:
+say that word twice, and you are dead.
+
+“Do stay, it's very nearly three.”
+    “I'd love a cup of... warm brown sea.”
+“You look quite parched, it seems to me.”
+    “I am. I'd kill for... leafy glee.”
+
+The flytrap went back through its sum.
+It knew the best was yet to come.
+
+“Now, where's that little caddy key?”
+    “The caddy? Where you keep the...
+        ah, gravy for the bourgeoisie.”
+
+For once in all her life, she found
+she didn't want to make a sound.
+
+“I'll read your leaves. There is no fee.”
+    “But first I'd have to drink the...
+        oh, help, drink that sounds exactly like the
+        letter that comes after S and a little before
+        V!”
+
+“My proof has failed,” the plant confessed.
+“Sum up, and we shall let it rest.”
+    “Just wait until I tell the queue!
+     And thank you for the lovely TEA—”
+“Two.”
+```
+
+Each poem or book begins with its seed. Leave `seed 192` out to get a new poem, and add the printed
+seed to the same request to see it again. These are the other things that you can ask for:
+
+| Request | What it does |
+|-|-|
+| `poem` | It prints one visit, about any word. About half of the guests are eaten. |
+| `book` or `book 12` | It prints six visits, or as many as you ask for, and then a register. |
+| `play` or `play tea` | It lets you take the guest's part. |
+| `play book 3` | It lets you take each guest's part in turn. |
+| `help` | It lists the requests and the words. |
+
+In a book, the second guest asks after the first, and most later ones ask after one of the last
+three. Nobody is asked after twice.
+
+With no arguments, the program reads a request from each line of standard input, until "quit" or the
+end. An empty line asks for a poem.
 
 If the output can't be written, as on a full disk, the program says so on standard error when it
 finishes, and exits with 101. A run that's killed by a signal, such as Ctrl-C, ends with that
@@ -40,7 +96,7 @@ register is AUDREY II'S VISITORS' BOOK. The rest of the verse is the same, and t
 that request alone.
 
 - A name has one to three words and at most 24 characters, of the letters a to z in either case,
-  hyphens and apostrophes (').
+  hyphens and apostrophes ('). It's printed as you typed it, with one space between its words.
 - After `called`, a last word that follows `seed` is taken for a seed only if it starts with a digit
   from 0 to 9, or with + or - and such a digit. Any other is part of the name. So `seed 7x` is a bad
   seed, and `poem called Audrey seed seven` has a three-word name.
@@ -48,12 +104,15 @@ that request alone.
 
 ## Playing the guest
 A played visit has the verse that `poem` or `book` gives with that seed, but you type each swerve,
-and the second line of any goodbye. Each reply is one line of standard input.
+and the second line of any goodbye. Each reply is one line of standard input. If you run
+`tmp/flytrap play tea seed 7` and type "Instead", the visit ends like this:
 
-    “Do stay, it's very nearly three.”
-        “I'd love a cup of...
-            InsTEAd—”
-    “Two.”
+```text
+“Do stay, it's very nearly three.”
+    “I'd love a cup of...
+        InsTEAd—”
+“Two.”
+```
 
 - Your first swerve needs two words, and each later one more than the last. A goodbye needs one. If
   a reply is too short, standard error says so, and you try again.
