@@ -126,74 +126,42 @@ and the second line of any goodbye. Each reply is one line of standard input. If
 - "quit", or the end of the input, leaves the visit unfinished, and the program exits with 1.
 
 ## What's proved, and what's tested
-Each visit is first written out in full, as far as the guest's getaway. The trap then listens to it,
-or in a play to your replies, and may cut it short.
+Stet's compiler proves these rules for every seed and every reply, whatever the verse says:
+- **The trap is fair.** An unplayed guest is eaten exactly when the visit spells the word out a
+  second time, in any capitals and even inside a longer word. That line breaks off with a dash at
+  the end of the word that it's in, and only “Two.” follows. A survivor's poem runs on to the
+  getaway.
+- **So is a play.** You're eaten exactly when a reply in that visit spells out the word, once its
+  key codes and control characters are dropped. No more replies are then read for that visit, and
+  its last line is “Two.”
+- **A book keeps true records.** A finished book has as many visits as you asked for, and remembers
+  each guest's word and fate. Whoever is chosen to be asked after is one of the last three guests,
+  and is never chosen twice. For the second guest, it's the first.
+- **A name is accepted exactly when it meets the limits above.** A visit that's given the name has a
+  greeting, which leaves the name out if it would spell the word.
+- **The seed that's printed is the one that's used,** and it's yours if you gave one.
+- **Lost output is reported** with 101 whenever the program finishes, unless a pipe was closed.
 
-**Proved,** for every seed and whatever the verse says:
-- **The trap** (src/trap.stet). An unplayed guest is eaten exactly when the visit spells the word
-  out a second time, in any capitals and even inside a longer word. That line breaks off with a dash
-  at the end of the word that it's in, and only “Two.” follows. The lines before it are intact.
-- **An unplayed poem or book** (src/poem.stet, src/book.stet, src/main.stet). You get as many poems
-  as you asked for, each printed just as the trap left it. A survivor's runs on to the getaway. The
-  book remembers each guest's true word and fate.
-- **A reply** (src/keys.stet, src/play.stet). It's the line that you typed, less every key code and
-  every control character from 0 to 31 or 127 that isn't a blank. Nothing else is dropped.
-- **A played visit** (src/play.stet, src/trap.stet). You're eaten exactly when a reply in that visit
-  spells out the word, however short it is. The reply is cut off after the first run of letters that
-  holds the word, nothing more is read for that visit, and the last line is “Two.” That the cut
-  reply is printed, and with the right capitals, is only tested.
-- **A played book** (src/main.stet, src/book.stet). If you finish it, you've played as many guests
-  as you asked for. The book remembers the fate that each met in play, and never changes it.
-- **Who is asked after** (src/book.stet). It's one of the last three guests, and never the same one
-  twice. For the second guest it's the first. That the poem then asks, in words that fit their fate,
-  is only tested.
-- **The duel** (src/duel.stet). Its rounds are planned in order of desperation, and never go back to
-  a calmer one. That the printed swerves follow this plan is only tested.
-- **The plant's name** (src/plant.stet, src/poem.stet). A name is accepted exactly when it meets the
-  limits above, and is kept as typed, with one space between its words. A visit that's given the
-  name has the greeting as its fifth line: by name, or “Hello.” if the name would spell out the
-  word. That every visit is given the name is only tested.
-- **The seed** (src/main.stet, src/book.stet). The seed that's printed is the one that the poem or
-  book starts from, and is yours if you gave one. The code that writes a visit can't use the clock,
-  fresh random numbers or anything else outside. That the whole program repeats its verse for the
-  same request, seed and replies, at a terminal or not, is only tested.
-- **Lost output** (src/main.stet). Whenever the program finishes, it asks the system whether all of
-  its output was written, and prints no more. If it wasn't, it says so and exits with 101. A closed
-  pipe is the exception, and that it ends the program with 141 is only tested.
+The proofs begin once a request has been understood, and they don't rule out a crash or a hang.
+Where a line breaks off relies on each word being all letters, which is checked when it's defined.
 
-These proofs share three gaps:
-- They begin once a request has been read. Finding its word, size, name and seed, passing its word
-  on, and refusing a bad request are only tested.
-- They cover what the book remembers, and not what its register and headings say. That's only
-  tested, and so is that a heading never has its poem's word in it, since the trap doesn't hear it.
-- They don't rule out a crash or a hang.
+Everything else is only tested, including these:
+- **Rhyme and metre** are judged by hand-written lists of stresses and rhymes in test/. The tests
+  are only as good as those lists, and can't judge sense or emphasis.
+- **The story** is tested by reading generated poems. The guest says the word first, “One.” follows,
+  the swerves get worse, the plant loses count before a survivor leaves, and no line is repeated.
+- **A book's words** are tested against what it remembers, in its headings, questions, answers and
+  register. Verse that clashes with a getaway, or speaks of another day, is only found by lists of
+  phrases.
+- **The rest of a play** is compared with a plain model: its verse, the words that each reply needs,
+  how replies are printed, and quitting. The trap only listens to you, so it's the tests that show
+  that the verse around your replies says the word just once.
+- **Requests** are tested for how they're read and refused. So is that a seed repeats its verse, and
+  that a name reaches every visit and changes only the greetings and the register's heading.
 
-**Checked when a word is defined:** it's made of letters alone. The proof of where a line breaks off
-relies on that.
-
-**Only tested:**
-- Rhyme and metre. Every setup, and every other line that's meant to, is checked in each pairing
-  that it can appear in. The judge is three hand-written lists in test/, of stresses, weak words and
-  rhymes, so it's as good as they are. It lets a weak word such as "of" take a beat, but not twice
-  running, not between two stresses, and only once in a setup. It can't judge sense or emphasis.
-- That the word is said at all, that only the guest says it, that “One.” follows, that a survivor
-  leaves after the plant has lost count, and that no poem repeats a line.
-- That the plant's answer about an earlier guest fits what became of them, and that it's clear when
-  a relative is meant.
-- That no getaway, question or answer speaks of another day, and that no getaway says whether the
-  guest has kept their voice. The judge is two lists of phrases in src/narration.tests, so it misses
-  a clash that's put in other words.
-- That about half of the guests are eaten, and that most later ones ask after someone. Both are
-  counted over 400 books.
-- That a session saves the same output whether it's typed at a terminal or piped in.
-- That names and words don't come round early.
-- The rest of a play, mostly against a plain model (src/player.tests): that it has the unplayed
-  verse, how many words each reply needs, how replies are laid out, telling "quit" from a reply, and
-  stopping. In a play the trap only listens to you, so it relies on the tests above that the verse
-  itself says the word just once.
-- That a seed keeps its verse until the verse is edited, by a checksum of 2,000 poems.
-- That a name changes nothing but the greetings and the register's heading, and that “Hello.” has
-  none of the words in it.
+`stet prove` checks the proofs, and `stet prove --list-claims` lists exactly what they say. `stet
+test --scripts` runs the tests. Each module's are beside it in src/, those of the whole program are
+in src/end_to_end/, and test/run.sh tries the built program on large inputs and a full disk.
 
 ## Adding verse
 The words are in src/words/, and src/verse.stet says what each needs. The rest of the verse is in
@@ -201,4 +169,4 @@ src/guests.stet, src/manners.stet and src/narration.stet. The tests name any lin
 doesn't rhyme or has a forbidden word hidden in it, and any word that the lists lack. A new question
 about a survivor, or a new sulk, also needs a telling phrase in src/narration.tests or
 src/manners.tests. An edit to the verse changes what seeds give, so renew the transcripts in
-test/golden/ and the checksums in test/run.sh.
+test/golden/, the checksums in test/run.sh and the examples on this page.
