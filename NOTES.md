@@ -39,14 +39,15 @@
 - No guest comes twice in a book's first twelve poems, and no word in its first ten. After that a
   name returns on a relative, as "Mister Bagshaw No. 2". A question about a relative has only the
   name, and the narrator adds that it's the latest who is meant.
-- A book is one day, so the mayfly may be asked after like any other survivor. A getaway mustn't
-  clash with a question that may follow.
+- A book is one day, so the mayfly may be asked after like any other survivor, and no getaway,
+  question or answer speaks of another day. A getaway mustn't clash with a question that may follow.
 - The plant does the register's totals, so above two they're "plenty". A named register is headed
   with the name in capitals and then 'S, even after an S.
 
 ### Requests
 - The plant's name is all that follows the first `called`, up to any seed, and needn't have a
-  letter. `called Audrey` by itself asks for a poem. `help` and `quit` take no name.
+  letter. Its 24 characters are counted as it's printed. `called Audrey` by itself asks for a poem.
+  `help` and `quit` take no name.
 - A request that's refused gets one line on standard error. On the command line the exit code is
   then 2. On standard input the program goes on to the next line, and still exits with 0.
 - If standard input can't be read, even in a play, the program says why and exits with 2.

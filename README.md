@@ -137,31 +137,33 @@ Stet's compiler proves these rules for every seed and every reply, whatever the 
 - **A book keeps true records.** A finished book has as many visits as you asked for, and remembers
   each guest's word and fate. Whoever is chosen to be asked after is one of the last three guests,
   and is never chosen twice. For the second guest, it's the first.
-- **A name is accepted exactly when it meets the limits above.** A visit that's given the name has a
-  greeting, which leaves the name out if it would spell the word.
+- **A name is accepted exactly when its words and characters are within the limits above.** A visit
+  that's given the name has a greeting, which leaves the name out if it would spell the word.
 - **The seed that's printed is the one that's used,** and it's yours if you gave one.
 - **Lost output is reported** with 101 whenever the program finishes, unless a pipe was closed.
 
 The proofs begin once a request has been understood, and they don't rule out a crash or a hang.
 Where a line breaks off relies on each word being all letters, which is checked when it's defined.
 
-Everything else is only tested, including these:
+These things are only tested:
 - **Rhyme and metre** are judged by hand-written lists of stresses and rhymes in test/. The tests
   are only as good as those lists, and can't judge sense or emphasis.
 - **The story** is tested by reading generated poems. The guest says the word first, “One.” follows,
   the swerves get worse, the plant loses count before a survivor leaves, and no line is repeated.
+  The trap doesn't hear a poem's heading, so it's the tests that keep the word out of that.
 - **A book's words** are tested against what it remembers, in its headings, questions, answers and
   register. Verse that clashes with a getaway, or speaks of another day, is only found by lists of
   phrases.
 - **The rest of a play** is compared with a plain model: its verse, the words that each reply needs,
   how replies are printed, and quitting. The trap only listens to you, so it's the tests that show
   that the verse around your replies says the word just once.
-- **Requests** are tested for how they're read and refused. So is that a seed repeats its verse, and
-  that a name reaches every visit and changes only the greetings and the register's heading.
+- **Requests** are tested for how they're read and refused. The tests also show that a chosen word
+  is used, that a seed repeats its verse, and that a name reaches every visit and changes only the
+  greetings and the register's heading.
 
-`stet prove` checks the proofs, and `stet prove --list-claims` lists exactly what they say. `stet
-test --scripts` runs the tests. Each module's are beside it in src/, those of the whole program are
-in src/end_to_end/, and test/run.sh tries the built program on large inputs and a full disk.
+`stet prove` checks the proofs, and `stet prove --list-claims` lists exactly what they say. To run
+the tests, use `stet test --scripts`. Each module's tests are beside it in src/, the whole program's
+are in src/end_to_end/, and test/run.sh tries the built program on large inputs and a full disk.
 
 ## Adding verse
 The words are in src/words/, and src/verse.stet says what each needs. The rest of the verse is in
